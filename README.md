@@ -1,0 +1,2 @@
+# dissect
+Cuts a polygon into convex pieces that rearrange into another polygon of equal area.

@@ -1,0 +1,3 @@
+// Cuts a polygon into convex pieces that rearrange into another polygon of equal area.
+
+pub module
