@@ -1,0 +1,155 @@
+// Exact fractions of any size.
+
+import big { Integer }
+
+// A fraction in lowest terms, so `==` compares values.
+pub type Rational { pub readonly numerator: Integer, pub readonly denominator: Integer }
+  claim @bottom() > 0
+
+Rational is Equal
+
+pub Rational is Shown {
+  fn text(self) -> Text {
+    if @denominator.to_int() == 1 { "{@numerator}" } else { "{@numerator}/{@denominator}" }
+  }
+}
+
+pub spec fn Rational.top(self) -> Int { @numerator.value() }
+pub spec fn Rational.bottom(self) -> Int { @denominator.value() }
+
+// True if this number is `top / bottom`, which needn't be in lowest terms.
+pub spec fn Rational.is_ratio(self, top: Int, bottom: Int) -> Bool {
+  bottom != 0 and @top() * bottom == top * @bottom()
+}
+
+pub fn Rational.new(numerator: Int, denominator: Int = 1) -> Rational {
+  require denominator != 0
+  claim result.is_ratio(numerator, denominator)
+
+  reduced(Integer.from_int(numerator), Integer.from_int(denominator))
+}
+
+// Returns none if the denominator is zero.
+pub fn Rational.of_big(take numerator: Integer, take denominator: Integer) -> Rational? {
+  claim (result is none) == ((old denominator).value() == 0)
+  claim if result is some(ratio) {
+    ratio.is_ratio((old numerator).value(), (old denominator).value())
+  }
+
+  if denominator.is_zero() { none } else { reduced(numerator, denominator) }
+}
+
+// Reads a number such as "3", "-7/2" or "0.125".
+pub fn Rational.parse(text: Str) -> Rational? {
+  if text.cut('/') is (top, some(bottom)) {
+    return Rational.of_big(try parse_integer(top), try parse_integer(bottom))
+  }
+
+  (whole, after_point) = text.cut('.')
+  places = after_point else ""
+  if not places.bytes.all(byte => byte.is_digit()) { return none }
+  Rational.of_big(try parse_integer(whole + places), Integer.from_int(10).pow(places.size))
+}
+
+fn parse_integer(text: Str) -> Integer? { Integer.parse_decimal(text, max_digits: text.size) }
+
+fn reduced(take top: Integer, take bottom: Integer) -> Rational {
+  proved require bottom.value() != 0
+  claim result.is_ratio((old top).value(), (old bottom).value())
+
+  common = Integer.from_sign_and_magnitude(bottom.negative, top.magnitude.gcd(bottom.magnitude))
+  if common.to_int() == 1 { return Rational { numerator: top, denominator: bottom } }
+  Rational { numerator: exact_quotient(top, common), denominator: exact_quotient(bottom, common) }
+}
+
+// The library's gcd isn't proved, so this checks that it does divide.
+fn exact_quotient(number: Integer, divisor: Integer) -> Integer {
+  claim result.value() * divisor.value() == number.value()
+
+  division = number.div_rem_truncated(divisor) else panic("a common divisor is never zero")
+  if not division.remainder.is_zero() { panic("a common divisor leaves no remainder") }
+  division.quotient
+}
+
+pub fn Rational.add(self, other: Rational) -> Rational {
+  claim result.is_ratio(
+    @top() * other.bottom() + other.top() * @bottom(),
+    @bottom() * other.bottom(),
+  )
+
+  top = @numerator.mul(other.denominator).add(other.numerator.mul(@denominator))
+  reduced(top, @denominator.mul(other.denominator))
+}
+
+pub fn Rational.sub(self, other: Rational) -> Rational {
+  claim result.is_ratio(
+    @top() * other.bottom() - other.top() * @bottom(),
+    @bottom() * other.bottom(),
+  )
+
+  top = @numerator.mul(other.denominator).sub(other.numerator.mul(@denominator))
+  reduced(top, @denominator.mul(other.denominator))
+}
+
+pub fn Rational.mul(self, other: Rational) -> Rational {
+  claim result.is_ratio(@top() * other.top(), @bottom() * other.bottom())
+
+  reduced(@numerator.mul(other.numerator), @denominator.mul(other.denominator))
+}
+
+pub fn Rational.div(self, divisor: Rational) -> Rational {
+  require not divisor.is_zero()
+  claim result.is_ratio(@top() * divisor.bottom(), @bottom() * divisor.top())
+
+  reduced(@numerator.mul(divisor.denominator), @denominator.mul(divisor.numerator))
+}
+
+pub fn Rational.half(self) -> Rational {
+  claim result.is_ratio(@top(), 2 * @bottom())
+
+  reduced(@numerator, @denominator.mul_int(2))
+}
+
+pub fn Rational.neg(self) -> Rational {
+  claim result.top() == -@top() and result.bottom() == @bottom()
+
+  Rational { numerator: @numerator.neg(), denominator: @denominator }
+}
+
+pub fn Rational.abs(self) -> Rational {
+  claim result.top() == max(@top(), -@top()) and result.bottom() == @bottom()
+
+  Rational { numerator: @numerator.abs(), denominator: @denominator }
+}
+
+// Returns the largest whole number that isn't above this one.
+pub fn Rational.floor(self) -> Rational {
+  claim result.bottom() == 1
+  claim result.top() * @bottom() <= @top() < (result.top() + 1) * @bottom()
+
+  division = @numerator.div_rem_floor(@denominator) else panic("a denominator is never zero")
+  Rational { numerator: division.quotient, denominator: Integer.from_int(1) }
+}
+
+pub fn Rational.is_zero(self) -> Bool {
+  claim result == (@top() == 0)
+
+  @numerator.is_zero()
+}
+
+// Returns -1, 0 or 1.
+pub fn Rational.sign(self) -> Int {
+  claim result == if @top() < 0 { -1 } else if @top() == 0 { 0 } else { 1 }
+
+  @numerator.sign()
+}
+
+pub fn Rational.is_below(self, other: Rational) -> Bool {
+  claim result == (@top() * other.bottom() < other.top() * @bottom())
+
+  if @denominator == other.denominator { return @numerator.compare(other.numerator) < 0 }
+  @numerator.mul(other.denominator).compare(other.numerator.mul(@denominator)) < 0
+}
+
+// Returns the nearest float, for drawing, or none if the number is too large for one.
+pub fn Rational.to_float(self) -> F64? { @numerator.divide_to_float(@denominator) }
