@@ -2,6 +2,10 @@
 
 pub module
 
+import ./geometry/motion
+import ./geometry/point
 import ./geometry/rational
 
 pub type Rational = rational.Rational
+pub type Point = point.Point
+pub type Motion = motion.Motion

@@ -1,0 +1,38 @@
+// Points of the plane, which also stand for vectors. The y axis points up.
+
+import ./rational { Rational }
+
+pub data Point { x: Rational, y: Rational }
+
+pub Point is Shown {
+  fn text(self) -> Text { "{@x},{@y}" }
+}
+
+pub fn Point.new(x: Int, y: Int) -> Point { Point { x: Rational(x), y: Rational(y) } }
+
+// Reads a point such as "3,-1/2".
+pub fn Point.parse(text: Str) -> Point? {
+  (x, y) = text.cut(',')
+  Point { x: try Rational.parse(x), y: try Rational.parse(try y) }
+}
+
+pub fn Point.add(self, other: Point) -> Point { Point { x: @x.add(other.x), y: @y.add(other.y) } }
+
+pub fn Point.sub(self, other: Point) -> Point { Point { x: @x.sub(other.x), y: @y.sub(other.y) } }
+
+pub fn Point.neg(self) -> Point { Point { x: @x.neg(), y: @y.neg() } }
+
+pub fn Point.half(self) -> Point { Point { x: @x.half(), y: @y.half() } }
+
+pub fn Point.times(self, factor: Rational) -> Point {
+  Point { x: @x.mul(factor), y: @y.mul(factor) }
+}
+
+pub fn Point.dot(self, other: Point) -> Rational { @x.mul(other.x).add(@y.mul(other.y)) }
+
+// The area of the parallelogram on two vectors, which is positive if `other` points to the left.
+pub fn Point.cross(self, other: Point) -> Rational { @x.mul(other.y).sub(@y.mul(other.x)) }
+
+// Returns 1 if the path from `a` through `b` to `c` turns left, -1 if it turns right, and 0 if the
+// three points are in line.
+pub fn turn(a: Point, b: Point, c: Point) -> Int { b.sub(a).cross(c.sub(a)).sign() }
