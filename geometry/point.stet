@@ -36,3 +36,9 @@ pub fn Point.cross(self, other: Point) -> Rational { @x.mul(other.y).sub(@y.mul(
 // Returns 1 if the path from `a` through `b` to `c` turns left, -1 if it turns right, and 0 if the
 // three points are in line.
 pub fn turn(a: Point, b: Point, c: Point) -> Int { b.sub(a).cross(c.sub(a)).sign() }
+
+// Orders points from left to right, and upward where they tie. Along any line, that's the order in
+// which they lie on it.
+pub fn Point.is_before(self, other: Point) -> Bool {
+  if @x == other.x { @y.is_below(other.y) } else { @x.is_below(other.x) }
+}
