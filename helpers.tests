@@ -1,12 +1,27 @@
-// A slow, plain model of what it means to tile a polygon, for the tests of every module. It shares
-// only the arithmetic with the package.
+// Shapes for the tests of every module, and a slow, plain model of what it means to tile one. The
+// model shares only the arithmetic with the package.
 
+import random
 import ./geometry/point { Point }
 import ./geometry/polygon { Polygon }
 import ./geometry/rational { Rational }
 
 pub fn points(text: Str) -> List<Point> {
   text.words().map(word => Point.parse(word) else panic("not a point: {word}"))
+}
+
+// Makes a polygon by putting in corners at random, and keeping those that leave it simple. The grid
+// is small, so that many corners are in line or on one circle.
+pub fn random_polygon(seed: u32) -> Polygon {
+  var rng = random.new(seed), outline = points("2,2 3,2 2,3")
+  for _ in 0..rng.below(30) {
+    var longer = outline
+    longer.insert(rng.below(outline.size), Point(rng.below(7), rng.below(7)))
+    _ = Polygon.new(longer) catch _ { continue }
+    outline = longer
+  }
+
+  Polygon.new(outline)
 }
 
 // Convex pieces tile a polygon if they lie inside it, don't overlap, and add up to its area.
