@@ -3,9 +3,10 @@ import ../helpers { plainly_tiles, points }
 
 // The parts tile `after`, and their motions, run backward, make them tile `before`.
 fn rearranges(before: Str, steps: [Step], after: Str) -> Bool {
-  parts = follow(Fragment.at_rest(points(before)), steps, 100)
+  shape = Polygon.parse(before)
+  parts = follow(Fragment.at_rest(shape.corners), steps, 100)
   sources = parts.map(part => part.corners.map(corner => part.motion.inverse().apply(corner)))
-  plainly_tiles(Polygon.parse(before), sources)
+  plainly_tiles(shape, sources)
     and plainly_tiles(Polygon.parse(after), parts.map(part => part.corners))
 }
 
