@@ -1,0 +1,39 @@
+import ../geometry/point { turn }
+import ../geometry/polygon { Polygon }
+import ../helpers { plainly_tiles }
+import ./steps { Fragment, follow }
+
+type Small = Int where -3 <= it <= 3
+data Cell { x: Small, y: Small }
+
+fn Cell.point(self) -> Point { Point(@x, @y) }
+
+fn carries(steps: [Step], before: Polygon, after: Polygon) -> Bool {
+  parts = follow(Fragment.at_rest(before.corners), steps, 100_000)
+  plainly_tiles(after, parts.map(part => part.corners))
+}
+
+test "a triangle becomes a rectangle on any base, and changes back" (
+  a: Cell,
+  b: Cell,
+  c: Cell,
+  way: Cell,
+) {
+  base = way.point().half()
+  if turn(a.point(), b.point(), c.point()) == 0 or base == Point(0, 0) { return }
+
+  shape = Polygon([a.point(), b.point(), c.point()])
+  (place, up) = (Point(5, -7), upright_side(base, shape.area()))
+  expect up.dot(base).is_zero()
+  rectangle = Polygon([place, place.add(base), place.add(base).add(up), place.add(up)])
+
+  route = Route(Triangle { a: shape.corners[0], b: shape.corners[1], c: shape.corners[2] }, base)
+  expect carries(route.forward(place), shape, rectangle)
+  expect carries(route.backward(place), rectangle, shape)
+}
+
+test "a right triangle needs only its fold to stand on one of its legs" {
+  triangle = Triangle { a: Point(0, 0), b: Point(4, 0), c: Point(0, 2) }
+  route = Route(triangle, each(Point(4, 0), Point(-2, 0), Point(0, 2)))
+  expect follow(Fragment.at_rest(triangle.corners()), route.forward(Point(0, 0)), 9).size == 2
+}
