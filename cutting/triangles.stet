@@ -2,11 +2,14 @@
 
 import ../geometry/point { Point, turn }
 import ../geometry/polygon { Polygon, turn_at }
+import ../geometry/rational { Rational }
 
 // The corners run counterclockwise.
 pub data Triangle { a: Point, b: Point, c: Point }
 
 pub fn Triangle.corners(self) -> List<Point> { [@a, @b, @c] }
+
+pub fn Triangle.area(self) -> Rational { @b.sub(@a).cross(@c.sub(@a)).half() }
 
 // A triangle, by the positions of its corners in the polygon.
 type Face = (Int, Int, Int)
