@@ -1,7 +1,17 @@
 // Cuts a polygon into convex pieces that rearrange into another polygon of equal area.
+//
+//     triangle = dissect.Polygon.parse("0,0 4,0 1,2")
+//     square = dissect.Polygon.parse("5,0 7,0 7,2 5,2")
+//     for piece in dissect.cut(triangle, square) {
+//       Console.print("{piece.source}: {piece.motion}")
+//     }
 
 pub module
 
+import ./cutting/stack { Stack }
+import ./cutting/steps { Fragment, NoRoom }
+import ./cutting/tiling { tiles }
+import ./cutting/triangles { triangulate }
 import ./geometry/motion
 import ./geometry/point
 import ./geometry/polygon
@@ -14,3 +24,66 @@ pub type Motion = motion.Motion
 pub type Segment = segment.Segment
 pub type Polygon = polygon.Polygon
 pub type PolygonError = polygon.PolygonError
+
+pub const default_max_pieces = 10_000
+
+// A convex piece, by its corners in the first shape and in the second, both counterclockwise.
+// `motion` carries each corner of `source` to the corner of `target` at the same position.
+pub data Piece { source: List<Point>, target: List<Point>, motion: Motion }
+
+// `difference` is the first shape's area minus the second's.
+pub data UnequalAreas { first: Rational, second: Rational, difference: Rational }
+
+pub data TooManyPieces { max_pieces: Size }
+
+UnequalAreas is Shown {
+  fn text(self) -> Text {
+    "the areas are {@first} and {@second}, which differ by {@difference.abs()}"
+  }
+}
+
+TooManyPieces is Shown {
+  fn text(self) -> Text {
+    "the dissection has more pieces than max_pieces, which is {@max_pieces}"
+  }
+}
+
+// Returns pieces that tile `first`, and that tile `second` once each has made its motion.
+// `max_pieces` only decides whether the call fails, and never changes the pieces.
+pub fn cut(first: Polygon, second: Polygon, max_pieces: Size = default_max_pieces) -> List<Piece>
+    fails UnequalAreas | TooManyPieces {
+  (first_area, second_area) = (first.area(), second.area())
+  difference = first_area.sub(second_area)
+  if not difference.is_zero() {
+    fail UnequalAreas { first: first_area, second: second_area, difference }
+  }
+
+  fragments = overlay(first, second, max_pieces) catch NoRoom(_) {
+    fail TooManyPieces { max_pieces }
+  }
+
+  pieces = fragments.map(fragment => to_piece(fragment))
+  if not is_dissection(pieces, first, second) { panic("the pieces should tile both polygons") }
+  pieces
+}
+
+fn overlay(first: Polygon, second: Polygon, room: Size) -> List<Fragment> fails NoRoom {
+  (sources, targets) = (triangulate(first), triangulate(second))
+  base = sources[0].b.sub(sources[0].a)
+  Stack(targets, base).scatter(Stack(sources, base).gather(room), room)
+}
+
+fn to_piece(fragment: Fragment) -> Piece {
+  back = fragment.motion.inverse()
+  Piece {
+    source: fragment.corners.map(corner => back.apply(corner)),
+    target: fragment.corners,
+    motion: fragment.motion,
+  }
+}
+
+fn is_dissection(pieces: [Piece], first: Polygon, second: Polygon) -> Bool {
+  pieces.all(piece => piece.source.map(corner => piece.motion.apply(corner)) == piece.target)
+    and tiles(first, pieces.map(piece => piece.source))
+    and tiles(second, pieces.map(piece => piece.target))
+}

@@ -1,0 +1,108 @@
+import ./helpers { plain_area, plainly_tiles, random_polygon }
+
+const cross = "1,0 2,0 2,1 3,1 3,2 2,2 2,3 1,3 1,2 0,2 0,1 1,1"
+
+// Spells out what each motion means, so that it doesn't rely on `Motion.apply`.
+fn is_carried(piece: Piece) -> Bool {
+  if piece.source.size != piece.target.size { return false }
+  for at, start in piece.source {
+    end = piece.target[at]
+    arrives = match piece.motion {
+      :shift(offset) => end.sub(start) == offset
+      :half_turn(center) => end.sub(center) == center.sub(start)
+    }
+
+    if not arrives { return false }
+  }
+
+  true
+}
+
+fn is_dissected(first: Polygon, second: Polygon) -> Bool {
+  pieces = cut(first, second)
+  pieces.all(piece => is_carried(piece))
+    and plainly_tiles(first, pieces.map(piece => piece.source))
+    and plainly_tiles(second, pieces.map(piece => piece.target))
+}
+
+// Widens or narrows a shape until it has this area.
+fn with_area(shape: Polygon, area: Rational) -> Polygon {
+  factor = area.div(shape.area())
+  Polygon(shape.corners.map(corner => Point { x: corner.x.mul(factor), y: corner.y }))
+}
+
+test "familiar shapes are cut into each other" {
+  (one, other) = each(
+    ("0,0 4,0 1,2", "5,0 7,0 7,2 5,2"),
+    ("0,0 1,0 1,1 0,1", "0,0 1,0 1,1 0,1"),
+    ("0,0 2,0 2,1 0,1", "0,0 1,0 1,2 0,2"),
+    ("0,0 5,0 5,5 0,5", "0,0 4,3 1,7 -3,4"),  // a square, and the same one tilted
+    ("0,0 3,0 0,1", "0,0 -3,0 0,1"),          // mirror images
+    (cross, "0,0 2,1 1,3 -1,2"),
+    ("0,0 2,0 2,1 1,1 1,2 0,2", "-1/3,1/7 17/3,1/7 0.1,8/7"),
+  )
+  (first, second) = (Polygon.parse(one), Polygon.parse(other))
+  expect is_dissected(first, second) and is_dissected(second, first)
+}
+
+test "any two shapes of equal area are cut into each other" (first_seed: u32, second_seed: u32) {
+  first = random_polygon(first_seed)
+  expect is_dissected(first, with_area(random_polygon(second_seed), first.area()))
+}
+
+test "huge and tiny shapes far from the origin are cut exactly" {
+  huge = Rational.parse("7".repeat(400)) else panic("it's a number")
+  scale = each(huge, Rational(1).div(huge))
+  [first, second] = [cross, "0,0 5,0 1,2"].map(text => {
+    Polygon(Polygon.parse(text).corners
+      .map(corner => corner.times(scale).add(Point { x: huge, y: scale })))
+  }) else panic("there are two")
+
+  expect is_dissected(first, second)
+}
+
+test "unequal areas are refused with their difference" (first_seed: u32, second_seed: u32) {
+  (first, second) = (random_polygon(first_seed), random_polygon(second_seed))
+  (one, other) = (plain_area(first.corners), plain_area(second.corners))
+  if one != other {
+    expect cut(first, second) fails UnequalAreas {
+      first: one,
+      second: other,
+      difference: one.sub(other),
+    }
+  }
+}
+
+test "a difference too small for a float is still refused, whatever the limit" {
+  (square, taller) =
+    (Polygon.parse("0,0 1,0 1,1 0,1"), Polygon.parse("0,0 1,0 1,1 0,1.00000000000000000001"))
+  message = "{cut(square, taller, max_pieces: each(0, 100)).size}" catch e { "{e}" }
+  expect message
+    == "the areas are 1 and 200000000000000000001/200000000000000000000, which differ by 1/200000000000000000000"
+}
+
+test "the limit is exact, and doesn't change the pieces" (first_seed: u32, second_seed: u32) {
+  first = random_polygon(first_seed)
+  second = with_area(random_polygon(second_seed), first.area())
+  pieces = cut(first, second)
+  expect cut(first, second, max_pieces: pieces.size) == pieces
+  for max_pieces in [0, pieces.size / 2, pieces.size - 1] {
+    expect cut(first, second, max_pieces) fails TooManyPieces { max_pieces }
+  }
+}
+
+test "a needle that would take a trillion pieces is refused" {
+  square = Polygon.parse("0,0 1,0 1,1 0,1")
+  needle = Polygon.parse("0,0 2000000000000,0 0,1/1000000000000")
+  expect cut(square, needle) fails TooManyPieces { max_pieces: 10_000 }
+  expect cut(needle, square) fails TooManyPieces { max_pieces: 10_000 }
+}
+
+test "the final check rejects a wrong motion, and a missing piece" {
+  (first, second) = (Polygon.parse("0,0 4,0 1,2"), Polygon.parse("5,0 7,0 7,2 5,2"))
+  var pieces = cut(first, second)
+  expect not is_dissection(pieces[1..], first, second)
+  expect not is_dissection(pieces, first, first) and not is_dissection(pieces, second, second)
+  pieces[0].motion = pieces[0].motion.then(:shift(Point(0, 1)))
+  expect not is_dissection(pieces, first, second)
+}
