@@ -8,6 +8,7 @@
 
 pub module
 
+import ./cutting/base { choose_base }
 import ./cutting/stack { Stack }
 import ./cutting/steps { Fragment, NoRoom }
 import ./cutting/tiling { tiles }
@@ -69,7 +70,7 @@ pub fn cut(first: Polygon, second: Polygon, max_pieces: Size = default_max_piece
 
 fn overlay(first: Polygon, second: Polygon, room: Size) -> List<Fragment> fails NoRoom {
   (sources, targets) = (triangulate(first), triangulate(second))
-  base = sources[0].b.sub(sources[0].a)
+  base = choose_base(sources + targets)
   Stack(targets, base).scatter(Stack(sources, base).gather(room), room)
 }
 

@@ -45,6 +45,16 @@ test "familiar shapes are cut into each other" {
   expect is_dissected(first, second) and is_dissected(second, first)
 }
 
+fn piece_count(first: Str, second: Str) -> Int {
+  cut(Polygon.parse(first), Polygon.parse(second)).size
+}
+
+test "simple shapes take few pieces, even if both are thin and slanted" {
+  expect piece_count("0,0 4,0 1,2", "5,0 7,0 7,2 5,2") <= 7
+  expect piece_count("0,0 3,0 0,1", "0,0 -3,0 0,1") <= 4
+  expect piece_count("0,0 1000,1000 1000,1001", "0,0 1000,1001 1000,1002") <= 5
+}
+
 test "any two shapes of equal area are cut into each other" (first_seed: u32, second_seed: u32) {
   first = random_polygon(first_seed)
   expect is_dissected(first, with_area(random_polygon(second_seed), first.area()))

@@ -4,6 +4,9 @@
 // one side and slides the other along it. The first gives the parallelogram the rectangle's height,
 // the second lays it on the base, and the third stands it upright. A shear keeps the area and needs
 // no square root, so every corner stays rational.
+//
+// For a tall rectangle, it takes far fewer cuts to treat its upright side as the base, so both ways
+// are tried.
 
 import ../geometry/point { Point }
 import ../geometry/rational { Rational }
@@ -19,17 +22,23 @@ data Fold { corner: Point, hinge_end: Point, tip: Point }
 data Sides { along: Point, up: Point }
 
 // `stages` are the parallelogram's sides before, between and after the shears. They all start from
-// the corner that's at `anchor` after the fold.
-pub type Route { fold: Fold, anchor: Point, stages: [Sides; 4] }
+// one corner, which is at `anchor` after the fold, and ends up at `landing` from the base's start.
+pub type Route { fold: Fold, anchor: Point, landing: Point, stages: [Sides; 4] }
 
 // Of all the ways to fold and shear the triangle, returns the one that promises the fewest pieces.
 pub fn Route.new(triangle: Triangle, base: Point) -> Route {
   require base != Point(0, 0)
 
+  side = upright_side(base, triangle.area())
+  goals = [
+    (Point(0, 0), Sides { along: base, up: side }),
+    (base, Sides { along: side, up: base.neg() }),
+  ]
+
   var best: (Route, Rational)? = none
-  for fold in folds(triangle) {
-    for (anchor, sides) in fold.corners() {
-      route = Route { fold, anchor, stages: stages(sides, base) else continue }
+  for (fold, anchor, sides) in starts(triangle) {
+    for (landing, goal) in goals {
+      route = Route { fold, anchor, landing, stages: stages(sides, goal) else continue }
       cost = route.cost()
       if best is some((_, lowest)) and not cost.is_below(lowest) { continue }
       best = (route, cost)
@@ -39,36 +48,46 @@ pub fn Route.new(triangle: Triangle, base: Point) -> Route {
   (best else panic("a triangle has a side that isn't parallel to the base")).0
 }
 
-// Estimates how many pieces the shears make. Each multiplies them by about one more than its slant.
+// Estimates how many pieces the shears make. Two sides' cuts cross about as often as the area fits
+// into the parallelogram that they span, and even the slightest shear adds about two pieces.
 pub fn Route.cost(self) -> Rational {
-  [folded, raised, laid, upright] = @stages
-  area = folded.area()
-  slants = [folded.up.cross(raised.up), raised.along.cross(laid.along), laid.up.cross(upright.up)]
-  var cost = Rational(1)
-  for slant in slants { cost = cost.mul(slant.abs().div(area).add(Rational(1))) }
-  cost
+  [folded, raised, _, goal] = @stages
+  pairs = [
+    (folded.along, goal.along),
+    (folded.along, goal.up),
+    (folded.up, goal.along),
+    (folded.up, goal.up),
+    (raised.up, folded.up),
+    (raised.up, goal.up),
+  ]
+  var spanned = Rational(0)
+  for (one, other) in pairs { spanned = spanned.add(one.cross(other).abs()) }
+  shears = [1, 2, 3].count(at => @stages[at] != @stages[at - 1])
+  spanned.div(goal.area()).add(Rational(2 * shears))
 }
 
 // The steps that take the triangle to the rectangle whose base starts at `place`.
 pub fn Route.forward(self, place: Point) -> List<Step> {
   [_, raised, laid, upright] = @stages
+  corner = place.add(@landing)
   [
     @fold.forward(),
-    :move(:shift(place.sub(@anchor))),
-    raised.wrap_along(place),
-    laid.wrap_up(place),
-    upright.wrap_along(place),
+    :move(:shift(corner.sub(@anchor))),
+    raised.wrap_along(corner),
+    laid.wrap_up(corner),
+    upright.wrap_along(corner),
   ]
 }
 
 // The steps that undo those of `forward`.
 pub fn Route.backward(self, place: Point) -> List<Step> {
   [folded, raised, laid, _] = @stages
+  corner = place.add(@landing)
   [
-    laid.wrap_along(place),
-    raised.wrap_up(place),
-    folded.wrap_along(place),
-    :move(:shift(@anchor.sub(place))),
+    laid.wrap_along(corner),
+    raised.wrap_up(corner),
+    folded.wrap_along(corner),
+    :move(:shift(@anchor.sub(corner))),
     @fold.backward(),
   ]
 }
@@ -79,8 +98,8 @@ pub fn upright_side(base: Point, area: Rational) -> Point {
 }
 
 // Returns none if the first shear runs parallel to the base, and so can't correct the height.
-fn stages(folded: Sides, base: Point) -> [Sides; 4]? {
-  area = folded.area()
+fn stages(folded: Sides, goal: Sides) -> [Sides; 4]? {
+  (base, area) = (goal.along, goal.area())
   var up = folded.up
   if folded.along != base {
     climb = base.cross(folded.along)
@@ -88,12 +107,7 @@ fn stages(folded: Sides, base: Point) -> [Sides; 4]? {
     up = up.add(folded.along.times(area.sub(base.cross(up)).div(climb)))
   }
 
-  [
-    folded,
-    Sides { along: folded.along, up },
-    Sides { along: base, up },
-    Sides { along: base, up: upright_side(base, area) },
-  ]
+  [folded, Sides { along: folded.along, up }, Sides { along: base, up }, goal]
 }
 
 fn Sides.area(self) -> Rational { @along.cross(@up) }
@@ -106,11 +120,23 @@ fn Sides.wrap_along(self, place: Point) -> Step {
 // The same, by whole `up` sides.
 fn Sides.wrap_up(self, place: Point) -> Step { :wrap(Gauge.in_strides(place, @along, @up), @up) }
 
-fn folds(triangle: Triangle) -> List<Fold> {
+// Returns each way to fold the triangle, with each corner from which the shears could start.
+fn starts(triangle: Triangle) -> List<(Fold, Point, Sides)> {
   Triangle { a, b, c } = triangle
-  [(a, b, c), (b, a, c), (b, c, a), (c, b, a), (c, a, b), (a, c, b)].map(
-    ((corner, hinge_end, tip)) => Fold { corner, hinge_end, tip }
-  )
+  var found = List<(Fold, Point, Sides)>()
+  for (corner, hinge_end, tip) in [
+    (a, b, c),
+    (b, a, c),
+    (b, c, a),
+    (c, b, a),
+    (c, a, b),
+    (a, c, b),
+  ] {
+    fold = Fold { corner, hinge_end, tip }
+    for (anchor, sides) in fold.corners() { found.push((fold, anchor, sides)) }
+  }
+
+  found
 }
 
 // Returns each corner of the folded parallelogram, with its sides from there.

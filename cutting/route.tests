@@ -37,3 +37,9 @@ test "a right triangle needs only its fold to stand on one of its legs" {
   route = Route(triangle, each(Point(4, 0), Point(-2, 0), Point(0, 2)))
   expect follow(Fragment.at_rest(triangle.corners()), route.forward(Point(0, 0)), 9).size == 2
 }
+
+test "the cuts for a tall rectangle grow only in proportion to its height" {
+  triangle = Triangle { a: Point(0, 0), b: Point(700, 300), c: Point(200, 900) }
+  route = Route(triangle, Point(5, 0))
+  expect follow(Fragment.at_rest(triangle.corners()), route.forward(Point(0, 0)), 1_000) succeeds
+}

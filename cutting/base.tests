@@ -1,0 +1,9 @@
+fn right_triangle(leg: Int) -> Triangle {
+  Triangle { a: Point(0, 0), b: Point(leg, 0), c: Point(0, leg) }
+}
+
+test "the base for a large triangle and a small one is between their sizes" {
+  base = choose_base([right_triangle(1), right_triangle(10_000)])
+  squared = base.dot(base)
+  expect Rational(30 * 30).is_below(squared) and squared.is_below(Rational(300 * 300))
+}
