@@ -8,7 +8,7 @@
 
 pub module
 
-import ./cutting/base { choose_base }
+import ./cutting/base { bases_to_try }
 import ./cutting/stack { Stack }
 import ./cutting/steps { Fragment, NoRoom }
 import ./cutting/tiling { tiles }
@@ -69,9 +69,21 @@ pub fn cut(first: Polygon, second: Polygon, max_pieces: Size = default_max_piece
 }
 
 fn overlay(first: Polygon, second: Polygon, room: Size) -> List<Fragment> fails NoRoom {
+  // Every triangle needs a piece, so there's no use in planning for more of them than that.
+  if max(first.corners.size, second.corners.size) - 2 > room { fail NoRoom {} }
+
   (sources, targets) = (triangulate(first), triangulate(second))
-  base = choose_base(sources + targets)
-  Stack(targets, base).scatter(Stack(sources, base).gather(room), room)
+  var fewest: List<Fragment>? = none
+  for base in bases_to_try(sources + targets) {
+    // A later base is given up as soon as it can't do better.
+    allowed = if fewest is some(fragments) { fragments.size - 1 } else { room }
+    fewest = Stack(targets, base)
+        .scatter(Stack(sources, base).gather(allowed), allowed) catch NoRoom(_) {
+      continue
+    }
+  }
+
+  fewest else fail NoRoom {}
 }
 
 fn to_piece(fragment: Fragment) -> Piece {

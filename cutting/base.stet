@@ -10,11 +10,27 @@ import ./triangles { Triangle }
 // Each side that's tried costs a pass over all the triangles, and trying more gains little.
 const sides_to_try = 12
 
+// Up to this many triangles, the estimate is too rough to go by and cutting is cheap.
+const few_triangles = 12
+
 data Candidate { base: Point, cost: Rational }
+
+// Returns the bases that are worth cutting on, to see which gives the fewest pieces.
+pub fn bases_to_try(triangles: [Triangle]) -> List<Point> {
+  var bases: List<Point> = [most_promising(triangles)]
+  if triangles.size <= few_triangles {
+    for side in sample_sides(triangles) {
+      bases.push_unique(side)
+      bases.push_unique(side.half())
+    }
+  }
+
+  bases
+}
 
 // A triangle that stands on its own side needs few cuts, so the search starts from the best of the
 // triangles' sides. It then halves or doubles that for as long as it helps.
-pub fn choose_base(triangles: [Triangle]) -> Point {
+fn most_promising(triangles: [Triangle]) -> Point {
   require not triangles.is_empty()
 
   var candidates = sample_sides(triangles).map(side => assess(side, triangles))

@@ -25,18 +25,17 @@ data Sides { along: Point, up: Point }
 // one corner, which is at `anchor` after the fold, and ends up at `landing` from the base's start.
 pub type Route { fold: Fold, anchor: Point, landing: Point, stages: [Sides; 4] }
 
-// Of all the ways to fold and shear the triangle, returns the one that promises the fewest pieces.
+// Chooses a fold, and then the shears that promise the fewest pieces.
 pub fn Route.new(triangle: Triangle, base: Point) -> Route {
   require base != Point(0, 0)
 
   side = upright_side(base, triangle.area())
-  goals = [
-    (Point(0, 0), Sides { along: base, up: side }),
-    (base, Sides { along: side, up: base.neg() }),
-  ]
+  rectangle = Sides { along: base, up: side }
+  goals = [(Point(0, 0), rectangle), (base, Sides { along: side, up: base.neg() })]
+  fold = best_fold(triangle, rectangle)
 
   var best: (Route, Rational)? = none
-  for (fold, anchor, sides) in starts(triangle) {
+  for (anchor, sides) in fold.corners() {
     for (landing, goal) in goals {
       route = Route { fold, anchor, landing, stages: stages(sides, goal) else continue }
       cost = route.cost()
@@ -45,23 +44,14 @@ pub fn Route.new(triangle: Triangle, base: Point) -> Route {
     }
   }
 
-  (best else panic("a triangle has a side that isn't parallel to the base")).0
+  (best else panic("a parallelogram has a side that isn't parallel to the base")).0
 }
 
 // Estimates how many pieces the shears make. Two sides' cuts cross about as often as the area fits
 // into the parallelogram that they span, and even the slightest shear adds about two pieces.
 pub fn Route.cost(self) -> Rational {
   [folded, raised, _, goal] = @stages
-  pairs = [
-    (folded.along, goal.along),
-    (folded.along, goal.up),
-    (folded.up, goal.along),
-    (folded.up, goal.up),
-    (raised.up, folded.up),
-    (raised.up, goal.up),
-  ]
-  var spanned = Rational(0)
-  for (one, other) in pairs { spanned = spanned.add(one.cross(other).abs()) }
+  spanned = folded.spans(goal).add(span(raised.up, folded.up)).add(span(raised.up, goal.up))
   shears = [1, 2, 3].count(at => @stages[at] != @stages[at - 1])
   spanned.div(goal.area()).add(Rational(2 * shears))
 }
@@ -112,6 +102,17 @@ fn stages(folded: Sides, goal: Sides) -> [Sides; 4]? {
 
 fn Sides.area(self) -> Rational { @along.cross(@up) }
 
+// The area of the parallelogram on two vectors.
+fn span(one: Point, other: Point) -> Rational { one.cross(other).abs() }
+
+// Adds up the spans of each of these sides with each of the others.
+fn Sides.spans(self, other: Sides) -> Rational {
+  span(@along, other.along)
+    .add(span(@along, other.up))
+    .add(span(@up, other.along))
+    .add(span(@up, other.up))
+}
+
 // Slides pieces by whole `along` sides into the parallelogram that has a corner at `place`.
 fn Sides.wrap_along(self, place: Point) -> Step {
   :wrap(Gauge.in_strides(place, @up, @along), @along)
@@ -120,10 +121,10 @@ fn Sides.wrap_along(self, place: Point) -> Step {
 // The same, by whole `up` sides.
 fn Sides.wrap_up(self, place: Point) -> Step { :wrap(Gauge.in_strides(place, @along, @up), @up) }
 
-// Returns each way to fold the triangle, with each corner from which the shears could start.
-fn starts(triangle: Triangle) -> List<(Fold, Point, Sides)> {
+// Returns the fold whose parallelogram is most like the goal.
+fn best_fold(triangle: Triangle, goal: Sides) -> Fold {
   Triangle { a, b, c } = triangle
-  var found = List<(Fold, Point, Sides)>()
+  var folds = List<(Fold, Rational)>()
   for (corner, hinge_end, tip) in [
     (a, b, c),
     (b, a, c),
@@ -133,16 +134,25 @@ fn starts(triangle: Triangle) -> List<(Fold, Point, Sides)> {
     (a, c, b),
   ] {
     fold = Fold { corner, hinge_end, tip }
-    for (anchor, sides) in fold.corners() { found.push((fold, anchor, sides)) }
+    folds.push((fold, fold.sides().spans(goal)))
   }
 
-  found
+  folds.sort_with((one, other) => one.1.is_below(other.1))
+  folds[0].0
+}
+
+fn Fold.sides(self) -> Sides {
+  (whole, halved) = (@hinge_end.sub(@corner), @tip.sub(@corner).half())
+  if whole.cross(halved).sign() > 0 {
+    Sides { along: whole, up: halved }
+  } else {
+    Sides { along: halved, up: whole }
+  }
 }
 
 // Returns each corner of the folded parallelogram, with its sides from there.
 fn Fold.corners(self) -> [(Point, Sides); 4] {
-  (whole, halved) = (@hinge_end.sub(@corner), @tip.sub(@corner).half())
-  (along, up) = if whole.cross(halved).sign() > 0 { (whole, halved) } else { (halved, whole) }
+  Sides { along, up } = @sides()
   [
     (@corner, Sides { along, up }),
     (@corner.add(along), Sides { along: up, up: along.neg() }),

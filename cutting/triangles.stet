@@ -14,10 +14,12 @@ pub fn Triangle.area(self) -> Rational { @b.sub(@a).cross(@c.sub(@a)).half() }
 // A triangle, by the positions of its corners in the polygon.
 type Face = (Int, Int, Int)
 
-// Returns two triangles fewer than the polygon has corners.
+// Returns two triangles fewer than the polygon has corners, with the smallest angle as wide as it
+// can be. That matters because a thin triangle takes many cuts to reshape.
 pub fn triangulate(polygon: Polygon) -> List<Triangle> {
   corners = polygon.corners
-  clip_ears(corners).map(((a, b, c)) => Triangle { a: corners[a], b: corners[b], c: corners[c] })
+  faces = flip_diagonals(corners, clip_ears(corners))
+  faces.map(((a, b, c)) => Triangle { a: corners[a], b: corners[b], c: corners[c] })
 }
 
 // An ear is a corner that can be cut off along the line between its neighbors.
@@ -69,4 +71,41 @@ fn Triangle.touches(self, point: Point) -> Bool {
   if @a.y.is_below(point.y) and @b.y.is_below(point.y) and @c.y.is_below(point.y) { return false }
 
   turn(@a, @b, point) >= 0 and turn(@b, @c, point) >= 0 and turn(@c, @a, point) >= 0
+}
+
+// Flips diagonals until no triangle's circle holds a neighbor's far corner, which gives the
+// constrained Delaunay triangulation.
+fn flip_diagonals(corners: [Point], faces: [Face]) -> List<Face> {
+  // For each side of each triangle, the corner to its left.
+  var apexes = Map<(Int, Int), Int>()
+  for face in faces { add_face(edit apexes, face) }
+
+  var suspects = apexes.keys()
+  while suspects.pop() is some((a, b)) {
+    left = apexes.get((a, b)) else continue
+    right = apexes.get((b, a)) else continue
+    triangle = Triangle { a: corners[a], b: corners[b], c: corners[left] }
+    if not triangle.encircles(corners[right]) { continue }
+
+    _ = apexes.swap_remove((a, b))
+    _ = apexes.swap_remove((b, a))
+    add_face(edit apexes, (a, right, left))
+    add_face(edit apexes, (b, left, right))
+    suspects.extend([(a, right), (right, b), (b, left), (left, a)])
+  }
+
+  apexes.filter_map(((a, b), c) => if a < b and a < c { some((a, b, c)) } else { none })
+}
+
+fn add_face(edit apexes: Map<(Int, Int), Int>, face: Face) {
+  (a, b, c) = face
+  apexes[(a, b)] = c
+  apexes[(b, c)] = a
+  apexes[(c, a)] = b
+}
+
+// True if the point is strictly inside the circle through the triangle's corners.
+fn Triangle.encircles(self, point: Point) -> Bool {
+  (a, b, c) = (@a.sub(point), @b.sub(point), @c.sub(point))
+  a.dot(a).mul(b.cross(c)).add(b.dot(b).mul(c.cross(a))).add(c.dot(c).mul(a.cross(b))).sign() > 0
 }

@@ -17,3 +17,21 @@ test "awkward shapes are triangulated" {
 }
 
 test "any polygon is triangulated" (seed: u32) { expect is_triangulated(random_polygon(seed)) }
+
+test "a long rhombus is cut along its short diagonal" {
+  rhombus = Polygon.parse(each("-9,0 0,-1 9,0 0,1", "-1,0 0,-9 1,0 0,9"))
+  for triangle in triangulate(rhombus) {
+    expect triangle.corners().count(corner => corner.dot(corner) == Rational(1)) == 2
+  }
+}
+
+test "no triangle's circle holds a corner of a neighbor" (seed: u32) {
+  triangles = triangulate(random_polygon(seed))
+  for triangle in triangles {
+    for other in triangles {
+      if other.corners().count(corner => triangle.corners().has(corner)) == 2 {
+        expect not other.corners().any(corner => triangle.encircles(corner))
+      }
+    }
+  }
+}
