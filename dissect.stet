@@ -38,13 +38,13 @@ pub data UnequalAreas { first: Rational, second: Rational, difference: Rational 
 pub data TooManyPieces { max_pieces: Size }
 
 UnequalAreas is Shown {
-  fn text(self) -> Text {
+  fn text(self) -> LogLine {
     "the areas are {@first} and {@second}, which differ by {@difference.abs()}"
   }
 }
 
 TooManyPieces is Shown {
-  fn text(self) -> Text {
+  fn text(self) -> LogLine {
     "the dissection has more pieces than max_pieces, which is {@max_pieces}"
   }
 }

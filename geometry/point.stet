@@ -5,7 +5,7 @@ import ./rational { Rational }
 pub data Point { x: Rational, y: Rational }
 
 pub Point is Shown {
-  fn text(self) -> Text { "{@x},{@y}" }
+  fn text(self) -> Text { "({@x}, {@y})" }
 }
 
 pub fn Point.new(x: Int, y: Int) -> Point { Point { x: Rational(x), y: Rational(y) } }

@@ -1,7 +1,7 @@
 fn reread(text: Str) -> Text? { Point.parse(text).map(point => "{point}") }
 
 test reread {
-  "3,-0.5" => "3,-1/2"
+  "3,-0.5" => "(3, -1/2)"
   "3"      => none
   "3,"     => none
   "1,2,3"  => none

@@ -13,12 +13,12 @@ Polygon is Equal
 pub type PolygonError = too_few_corners | sides_meet(Segment, Segment) | not_a_point(Text)
 
 pub PolygonError is Shown {
-  fn text(self) -> Text {
+  fn text(self) -> LogLine {
     match self {
       :too_few_corners => "a polygon needs at least three different corners"
       :sides_meet(first, second) =>
         "the polygon isn't simple: its side {first} meets its side {second}"
-      :not_a_point(word) => "\"{word}\" isn't a point, such as 3,-1/2 or 0.25,4"
+      :not_a_point(word) => "{word} isn't a point, such as 3,-1/2 or 0.25,4"
     }
   }
 }

@@ -33,7 +33,7 @@ test "an outline that crosses or touches itself is refused" {
 test "a refusal says where the fault is" {
   message = "{Polygon.parse("0,0 2,2 2,0 0,2").area()}" catch e { "{e}" }
   expect message
-    == "the polygon isn't simple: its side from 0,0 to 2,2 meets its side from 2,0 to 0,2"
+    == "the polygon isn't simple: its side from (0, 0) to (2, 2) meets its side from (2, 0) to (0, 2)"
   expect Polygon.parse("0,0 1;0 0,1") fails :not_a_point("1;0")
 }
 

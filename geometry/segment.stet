@@ -5,7 +5,7 @@ import ./point { Point, turn }
 pub data Segment { start: Point, end: Point }
 
 pub Segment is Shown {
-  fn text(self) -> Text { "from {@start} to {@end}" }
+  fn text(self) -> LogLine { "from ({@start.x}, {@start.y}) to ({@end.x}, {@end.y})" }
 }
 
 // Returns the sides of a closed outline, the last of which leads back to the first corner.
