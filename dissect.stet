@@ -18,6 +18,7 @@ import ./geometry/point
 import ./geometry/polygon
 import ./geometry/rational
 import ./geometry/segment
+import ./geometry/ratio
 
 pub type Rational = rational.Rational
 pub type Point = point.Point
@@ -25,6 +26,9 @@ pub type Motion = motion.Motion
 pub type Segment = segment.Segment
 pub type Polygon = polygon.Polygon
 pub type PolygonError = polygon.PolygonError
+
+// Only claims use this, to state exact values.
+pub type Ratio = ratio.Ratio
 
 pub const default_max_pieces = 10_000
 

@@ -1,5 +1,6 @@
 // Points of the plane, which also stand for vectors. The y axis points up.
 
+import ./ratio { Ratio, equality_carries, sums_agree }
 import ./rational { Rational }
 
 pub data Point { x: Rational, y: Rational }
@@ -31,7 +32,28 @@ pub fn Point.times(self, factor: Rational) -> Point {
 pub fn Point.dot(self, other: Point) -> Rational { @x.mul(other.x).add(@y.mul(other.y)) }
 
 // The area of the parallelogram on two vectors, which is positive if `other` points to the left.
-pub fn Point.cross(self, other: Point) -> Rational { @x.mul(other.y).sub(@y.mul(other.x)) }
+pub fn Point.cross(self, other: Point) -> Rational {
+  claim result.is_exactly(determinant(self, other))
+
+  (forward, backward) = (@x.mul(other.y), @y.mul(other.x))
+  area = forward.sub(backward)
+  proof sums_agree(
+    forward.ratio(),
+    backward.ratio(),
+    @x.ratio().times(other.y.ratio()),
+    @y.ratio().times(other.x.ratio()),
+  )
+  proof equality_carries(
+    area.ratio(),
+    forward.ratio().minus(backward.ratio()),
+    determinant(self, other),
+  )
+  area
+}
+
+pub spec fn determinant(a: Point, b: Point) -> Ratio {
+  a.x.ratio().times(b.y.ratio()).minus(a.y.ratio().times(b.x.ratio()))
+}
 
 // Returns 1 if the path from `a` through `b` to `c` turns left, -1 if it turns right, and 0 if the
 // three points are in line.

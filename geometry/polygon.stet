@@ -1,6 +1,7 @@
 // Simple polygons. Every Polygon has been checked, so the code that cuts one can rely on it.
 
-import ./point { Point, turn }
+import ./point { Point, determinant, turn }
+import ./ratio { Ratio, equality_carries, sums_agree }
 import ./rational { Rational }
 import ./segment { Segment, sides }
 
@@ -43,16 +44,48 @@ pub fn Polygon.parse(text: Str) -> Polygon fails PolygonError {
   Polygon.new(outline)
 }
 
-pub fn Polygon.area(self) -> Rational { signed_area(@corners) }
+pub fn Polygon.area(self) -> Rational {
+  claim result.is_exactly(@exact_area())
 
-// The area inside an outline, by the shoelace formula. It's negative if the outline runs clockwise.
-pub fn signed_area(corners: [Point]) -> Rational {
+  signed_area(@corners)
+}
+
+pub spec fn Polygon.exact_area(self) -> Ratio { shoelace(@corners, @corners.size).half() }
+
+// The first terms of the shoelace formula, all of which add up to twice the area.
+pub spec fn shoelace(corners: [Point], terms: Int) -> Ratio {
+  if not (0 < terms <= corners.size) { return Ratio { top: 0, bottom: 1 } }
+  shoelace(corners, terms - 1).plus(determinant(corners[terms - 1], corners[terms % corners.size]))
+}
+
+// The area inside an outline, which is negative if the outline runs clockwise.
+fn signed_area(corners: [Point]) -> Rational {
+  claim result.is_exactly(shoelace(corners, corners.size).half())
+
   var doubled = Rational(0)
   for at, corner in corners {
-    doubled = doubled.add(corner.cross(corners[(at + 1) % corners.size]))
+    invariant doubled.is_exactly(shoelace(corners, at))
+
+    next = corners[(at + 1) % corners.size]
+    term = corner.cross(next)
+    spec sum = doubled.ratio().plus(term.ratio())
+    proof sums_agree(
+      doubled.ratio(),
+      term.ratio(),
+      shoelace(corners, at),
+      determinant(corner, next),
+    )
+    doubled = doubled.add(term)
+    proof equality_carries(doubled.ratio(), sum, shoelace(corners, at + 1))
   }
 
-  doubled.half()
+  area = doubled.half()
+  proof equality_carries(
+    area.ratio(),
+    doubled.ratio().half(),
+    shoelace(corners, corners.size).half(),
+  )
+  area
 }
 
 // Sweeps from left to right, so that a side is only compared with those that start before it ends.

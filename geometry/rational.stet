@@ -1,6 +1,7 @@
 // Exact fractions of any size.
 
 import big { Integer }
+import ./ratio { Ratio }
 
 // A fraction in lowest terms, so `==` compares values.
 pub type Rational { pub readonly numerator: Integer, pub readonly denominator: Integer }
@@ -16,15 +17,12 @@ pub Rational is Shown {
 
 pub spec fn Rational.top(self) -> Int { @numerator.value() }
 pub spec fn Rational.bottom(self) -> Int { @denominator.value() }
-
-// True if this number is `top / bottom`, which needn't be in lowest terms.
-pub spec fn Rational.is_ratio(self, top: Int, bottom: Int) -> Bool {
-  bottom != 0 and @top() * bottom == top * @bottom()
-}
+pub spec fn Rational.ratio(self) -> Ratio { Ratio { top: @top(), bottom: @bottom() } }
+pub spec fn Rational.is_exactly(self, value: Ratio) -> Bool { @ratio().equals(value) }
 
 pub fn Rational.new(numerator: Int, denominator: Int = 1) -> Rational {
   require denominator != 0
-  claim result.is_ratio(numerator, denominator)
+  claim result.is_exactly(Ratio { top: numerator, bottom: denominator })
 
   reduced(Integer.from_int(numerator), Integer.from_int(denominator))
 }
@@ -32,8 +30,8 @@ pub fn Rational.new(numerator: Int, denominator: Int = 1) -> Rational {
 // Returns none if the denominator is zero.
 pub fn Rational.of_big(take numerator: Integer, take denominator: Integer) -> Rational? {
   claim (result is none) == ((old denominator).value() == 0)
-  claim if result is some(ratio) {
-    ratio.is_ratio((old numerator).value(), (old denominator).value())
+  claim if result is some(number) {
+    number.is_exactly(Ratio { top: (old numerator).value(), bottom: (old denominator).value() })
   }
 
   if denominator.is_zero() { none } else { reduced(numerator, denominator) }
@@ -55,7 +53,7 @@ fn parse_integer(text: Str) -> Integer? { Integer.parse_decimal(text, max_digits
 
 fn reduced(take top: Integer, take bottom: Integer) -> Rational {
   proved require bottom.value() != 0
-  claim result.is_ratio((old top).value(), (old bottom).value())
+  claim result.is_exactly(Ratio { top: (old top).value(), bottom: (old bottom).value() })
 
   common = Integer.from_sign_and_magnitude(bottom.negative, top.magnitude.gcd(bottom.magnitude))
   if common.to_int() == 1 { return Rational { numerator: top, denominator: bottom } }
@@ -72,40 +70,34 @@ fn exact_quotient(number: Integer, divisor: Integer) -> Integer {
 }
 
 pub fn Rational.add(self, other: Rational) -> Rational {
-  claim result.is_ratio(
-    @top() * other.bottom() + other.top() * @bottom(),
-    @bottom() * other.bottom(),
-  )
+  claim result.is_exactly(@ratio().plus(other.ratio()))
 
   top = @numerator.mul(other.denominator).add(other.numerator.mul(@denominator))
   reduced(top, @denominator.mul(other.denominator))
 }
 
 pub fn Rational.sub(self, other: Rational) -> Rational {
-  claim result.is_ratio(
-    @top() * other.bottom() - other.top() * @bottom(),
-    @bottom() * other.bottom(),
-  )
+  claim result.is_exactly(@ratio().minus(other.ratio()))
 
   top = @numerator.mul(other.denominator).sub(other.numerator.mul(@denominator))
   reduced(top, @denominator.mul(other.denominator))
 }
 
 pub fn Rational.mul(self, other: Rational) -> Rational {
-  claim result.is_ratio(@top() * other.top(), @bottom() * other.bottom())
+  claim result.is_exactly(@ratio().times(other.ratio()))
 
   reduced(@numerator.mul(other.numerator), @denominator.mul(other.denominator))
 }
 
 pub fn Rational.div(self, divisor: Rational) -> Rational {
   require not divisor.is_zero()
-  claim result.is_ratio(@top() * divisor.bottom(), @bottom() * divisor.top())
+  claim result.is_exactly(@ratio().over(divisor.ratio()))
 
   reduced(@numerator.mul(divisor.denominator), @denominator.mul(divisor.numerator))
 }
 
 pub fn Rational.half(self) -> Rational {
-  claim result.is_ratio(@top(), 2 * @bottom())
+  claim result.is_exactly(@ratio().half())
 
   reduced(@numerator, @denominator.mul_int(2))
 }
