@@ -18,7 +18,7 @@ import ./geometry/point
 import ./geometry/polygon
 import ./geometry/rational
 import ./geometry/segment
-import ./geometry/ratio
+import ./geometry/ratio { equality_carries, sums_agree }
 
 pub type Rational = rational.Rational
 pub type Point = point.Point
@@ -57,8 +57,26 @@ TooManyPieces is Shown {
 // `max_pieces` only decides whether the call fails, and never changes the pieces.
 pub fn cut(first: Polygon, second: Polygon, max_pieces: Size = default_max_pieces) -> List<Piece>
     fails UnequalAreas | TooManyPieces {
+  spec exact_difference = first.exact_area().minus(second.exact_area())
+
+  claim (fails UnequalAreas) == (exact_difference.top != 0)
+  claim if fails UnequalAreas(refusal) {
+    refusal.first.is_exactly(first.exact_area())
+      and refusal.second.is_exactly(second.exact_area())
+      and refusal.difference.is_exactly(exact_difference)
+  }
+
+  claim if succeeds { result.size <= max_pieces }
+  claim if succeeds { is_dissection(result, first, second) }
+
   (first_area, second_area) = (first.area(), second.area())
   difference = first_area.sub(second_area)
+  proof sums_agree(first_area.ratio(), second_area.ratio(), first.exact_area(), second.exact_area())
+  proof equality_carries(
+    difference.ratio(),
+    first_area.ratio().minus(second_area.ratio()),
+    exact_difference,
+  )
   if not difference.is_zero() {
     fail UnequalAreas { first: first_area, second: second_area, difference }
   }
@@ -73,6 +91,8 @@ pub fn cut(first: Polygon, second: Polygon, max_pieces: Size = default_max_piece
 }
 
 fn overlay(first: Polygon, second: Polygon, room: Size) -> List<Fragment> fails NoRoom {
+  claim if succeeds { result.size <= room }
+
   // Every triangle needs a piece, so there's no use in planning for more of them than that.
   if max(first.corners.size, second.corners.size) - 2 > room { fail NoRoom {} }
 

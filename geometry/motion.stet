@@ -1,6 +1,8 @@
 // The two ways in which a piece may move.
 
 import ./point { Point }
+import ./ratio { Ratio, equality_carries, sums_agree }
+import ./rational { Rational }
 
 // `shift` slides every point by a vector, and `half_turn` turns the plane by 180° about a center.
 pub type Motion = shift(Point) | half_turn(Point)
@@ -15,10 +17,44 @@ pub Motion is Shown {
 }
 
 pub fn Motion.apply(self, point: Point) -> Point {
+  claim if self is :shift(offset) {
+    result.x.is_exactly(point.x.ratio().plus(offset.x.ratio()))
+      and result.y.is_exactly(point.y.ratio().plus(offset.y.ratio()))
+  }
+
+  claim if self is :half_turn(center) {
+    result.x.is_exactly(exact_opposite(point.x, center.x))
+      and result.y.is_exactly(exact_opposite(point.y, center.y))
+  }
+
   match self {
     :shift(offset) => point.add(offset)
-    :half_turn(center) => center.add(center).sub(point)
+    :half_turn(center) => Point { x: opposite(point.x, center.x), y: opposite(point.y, center.y) }
   }
+}
+
+// The number that's as far beyond `center` as `number` is before it.
+pub spec fn exact_opposite(number: Rational, center: Rational) -> Ratio {
+  center.ratio().plus(center.ratio().minus(number.ratio()))
+}
+
+fn opposite(number: Rational, center: Rational) -> Rational {
+  claim result.is_exactly(exact_opposite(number, center))
+
+  gap = center.sub(number)
+  beyond = center.add(gap)
+  proof sums_agree(
+    center.ratio(),
+    gap.ratio(),
+    center.ratio(),
+    center.ratio().minus(number.ratio()),
+  )
+  proof equality_carries(
+    beyond.ratio(),
+    center.ratio().plus(gap.ratio()),
+    exact_opposite(number, center),
+  )
+  beyond
 }
 
 // Returns the motion that undoes this one.
