@@ -1,0 +1,40 @@
+// Cuts shapes that come close to the default limit of pieces, as a user's program would. Each
+// answer has passed the package's own check of the tiling.
+
+import dissect { Point, Polygon, Rational }
+
+fn rectangle_like(shape: Polygon, width: Int) -> Polygon {
+  (x, y, zero) = (Rational(width), shape.area().div(Rational(width)), Rational(0))
+  Polygon([Point(0, 0), Point { x, y: zero }, Point { x, y }, Point { x: zero, y }])
+}
+
+// A band whose two edges zigzag unevenly.
+fn ribbon(corners: Int) -> Polygon {
+  lower = List.filled_by(corners / 2, at => Point(10 * at, at * at % 3 + at % 2 * 3))
+  upper = List.filled_by(corners / 2, at => Point(10 * at, 12 + at * at % 5 + at % 2 * 5))
+  Polygon(lower + upper.reversed())
+}
+
+// Corners on the unit circle, whose many different denominators make the numbers long.
+fn disk(corners: Int) -> Polygon {
+  scale = corners / 4
+  half = List.filled_by(corners / 2, at => {
+    (t, s) = (at - scale, scale)
+    Point { x: Rational(s * s - t * t, s * s + t * t), y: Rational(2 * s * t, s * s + t * t) }
+  })
+
+  Polygon(half + half.map(corner => corner.neg()))
+}
+
+fn check(name: Str, first: Polygon, second: Polygon) {
+  start = Clock.monotonic()
+  pieces = dissect.cut(first, second)
+  Console.print("{name}: {pieces.size} pieces in {Clock.monotonic() - start}")
+}
+
+fn main() {
+  check("ribbon", ribbon(800), rectangle_like(ribbon(800), 4_000))
+  check("disk", disk(100), rectangle_like(disk(100), 2))
+  square = Polygon.parse("0,0 1,0 1,1 0,1")
+  check("strip", square, rectangle_like(square, 2_000))
+}
