@@ -12,3 +12,11 @@
 5. I never get more pieces than my limit. If it takes more, I get a failure that says so, and no pieces.
 6. An outline that crosses or touches itself is refused, and every simple polygon is accepted.
 7. Nothing is rounded, however large or fine my numbers are.
+
+## Other rules
+- A corner may be repeated straight after itself, or at the end to close the outline, and may lie straight between its neighbors. Such corners are dropped. A polygon's `corners` run counterclockwise from the leftmost, and from the lowest of those if there's a tie.
+- An outline whose corners are all in line is refused as not simple. A polygon can't have holes.
+- Unequal areas are reported before the piece limit, whatever the limit is.
+- The same two shapes always give the same pieces, however their outlines were written, and under any limit that lets them through.
+- A piece that doesn't move has a shift by (0, 0).
+- Neighboring pieces aren't joined, even if they move together, so a square takes 4 pieces to become itself.
