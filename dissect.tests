@@ -116,3 +116,10 @@ test "the final check rejects a wrong motion, and a missing piece" {
   pieces[0].motion = pieces[0].motion.then(:shift(Point(0, 1)))
   expect not is_dissection(pieces, first, second)
 }
+
+test "the failure for the limit names it" {
+  square = Polygon.parse("0,0 1,0 1,1 0,1")
+  expect cut(square, square).size == 4
+  message = "{cut(square, square, max_pieces: 3).size}" catch e { "{e}" }
+  expect message == "the dissection has more pieces than max_pieces, which is 3"
+}

@@ -15,3 +15,6 @@ test "two motions combine into one" (first: Move, second: Move, x: i8, y: i8) {
 test "the inverse brings a point back" (move: Move, x: i8, y: i8) {
   expect move.motion().inverse().apply(move.motion().apply(Point(x, y))) == Point(x, y)
 }
+
+expect "{Motion.shift(Point(2, -1))}" == "shift by (2, -1)"
+expect "{Motion.half_turn(Point(1, 0).half())}" == "half turn about (1/2, 0)"
