@@ -71,7 +71,6 @@ pub fn cut(first: Polygon, second: Polygon, max_pieces: Size = default_max_piece
 
   (first_area, second_area) = (first.area(), second.area())
   difference = first_area.sub(second_area)
-  proof sums_agree(first_area.ratio(), second_area.ratio(), first.exact_area(), second.exact_area())
   proof equality_carries(
     difference.ratio(),
     first_area.ratio().minus(second_area.ratio()),

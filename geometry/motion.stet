@@ -42,19 +42,13 @@ fn opposite(number: Rational, center: Rational) -> Rational {
   claim result.is_exactly(exact_opposite(number, center))
 
   gap = center.sub(number)
-  beyond = center.add(gap)
   proof sums_agree(
     center.ratio(),
     gap.ratio(),
     center.ratio(),
     center.ratio().minus(number.ratio()),
   )
-  proof equality_carries(
-    beyond.ratio(),
-    center.ratio().plus(gap.ratio()),
-    exact_opposite(number, center),
-  )
-  beyond
+  center.add(gap)
 }
 
 // Returns the motion that undoes this one.

@@ -36,19 +36,13 @@ pub fn Point.cross(self, other: Point) -> Rational {
   claim result.is_exactly(determinant(self, other))
 
   (forward, backward) = (@x.mul(other.y), @y.mul(other.x))
-  area = forward.sub(backward)
   proof sums_agree(
     forward.ratio(),
     backward.ratio(),
     @x.ratio().times(other.y.ratio()),
     @y.ratio().times(other.x.ratio()),
   )
-  proof equality_carries(
-    area.ratio(),
-    forward.ratio().minus(backward.ratio()),
-    determinant(self, other),
-  )
-  area
+  forward.sub(backward)
 }
 
 pub spec fn determinant(a: Point, b: Point) -> Ratio {

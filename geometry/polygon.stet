@@ -79,13 +79,7 @@ fn signed_area(corners: [Point]) -> Rational {
     proof equality_carries(doubled.ratio(), sum, shoelace(corners, at + 1))
   }
 
-  area = doubled.half()
-  proof equality_carries(
-    area.ratio(),
-    doubled.ratio().half(),
-    shoelace(corners, corners.size).half(),
-  )
-  area
+  doubled.half()
 }
 
 // Sweeps from left to right, so that a side is only compared with those that start before it ends.
