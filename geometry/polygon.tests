@@ -1,3 +1,6 @@
+import random
+import ../helpers { Cell, is_simple, plain_area, random_outline, random_skew }
+
 fn area_of(text: Str) -> Text { "{Polygon.parse(text).area()}" }
 
 test area_of {
@@ -37,35 +40,6 @@ test "a refusal says where the fault is" {
   expect Polygon.parse("0,0 1;0 0,1") fails :not_a_point("1;0")
 }
 
-// Unless an end of one side lies on the other, this solves `a + s (b - a) = c + t (d - c)`.
-fn share_a_point(a: (Int, Int), b: (Int, Int), c: (Int, Int), d: (Int, Int)) -> Bool {
-  if lies_on(a, c, d) or lies_on(b, c, d) or lies_on(c, a, b) or lies_on(d, a, b) { return true }
-  bottom = (b.0 - a.0) * (d.1 - c.1) - (b.1 - a.1) * (d.0 - c.0)
-  s = ((c.0 - a.0) * (d.1 - c.1) - (c.1 - a.1) * (d.0 - c.0)) * bottom.sign()
-  t = ((c.0 - a.0) * (b.1 - a.1) - (c.1 - a.1) * (b.0 - a.0)) * bottom.sign()
-  0 < s < bottom.abs() and 0 < t < bottom.abs()
-}
-
-fn lies_on(p: (Int, Int), a: (Int, Int), b: (Int, Int)) -> Bool {
-  (p.0 - a.0) * (b.1 - a.1) == (p.1 - a.1) * (b.0 - a.0)
-    and min(a.0, b.0) <= p.0 <= max(a.0, b.0)
-    and min(a.1, b.1) <= p.1 <= max(a.1, b.1)
-}
-
-// A plain model, in whole numbers, which compares every pair of sides.
-fn is_simple(corners: [(Int, Int)]) -> Bool {
-  count = corners.size
-  for i in 0..count {
-    (a, b, next) = (corners[i], corners[(i + 1) % count], corners[(i + 2) % count])
-    if lies_on(next, a, b) or lies_on(a, b, next) { return false }
-    for j in i + 2..i + count - 1 {
-      if share_a_point(a, b, corners[j % count], corners[(j + 1) % count]) { return false }
-    }
-  }
-
-  true
-}
-
 test "every outline of 3 to 5 corners on a small grid is judged as a plain model judges it" {
   count = each(3, 4, 5)
   for code in 0..9.pow(count) {
@@ -80,4 +54,52 @@ test "every outline of 3 to 5 corners on a small grid is judged as a plain model
       expect Polygon.new(outline) fails :sides_meet(_, _)
     }
   }
+}
+
+// A simple outline with dozens of corners, many of them in line if the grid is small.
+fn large_outline(edit rng: random.Rng) -> List<Cell> {
+  grid = 5 + rng.below(20)
+  random_outline(edit rng, grid, tries: 400)
+}
+
+test "a large outline with one corner moved is judged as the plain model judges it" (seed: u32) {
+  var rng = random.new(seed)
+  simple = large_outline(edit rng)
+  skew = random_skew(edit rng)
+  for _ in 0..8 {
+    var cells = copy simple
+    at = rng.below(cells.size)
+    cells[at] = (cells[at].0 + rng.below(5) - 2, cells[at].1 + rng.below(5) - 2)
+    outline = skew.place(cells)
+    if is_simple(cells) {
+      expect Polygon.new(outline).area() == plain_area(outline).abs()
+    } else {
+      expect Polygon.new(outline) fails :sides_meet(_, _)
+    }
+  }
+}
+
+test "a large simple outline is accepted, and gives one value however it's written" (seed: u32) {
+  var rng = random.new(seed)
+  cells = large_outline(edit rng)
+  outline = random_skew(edit rng).place(cells)
+  polygon = Polygon.new(outline)
+  expect polygon.area() == plain_area(outline).abs()
+  expect plain_area(polygon.corners) == polygon.area()
+  for at, corner in polygon.corners {
+    expect outline.has(corner) and turn_at(polygon.corners, at) != 0
+    expect not corner.is_before(polygon.corners[0])
+  }
+
+  // This repeats some corners, and puts others in along the sides.
+  var padded = List<Point>()
+  for side in sides(outline) {
+    for third in 0..=rng.below(4) {
+      padded.push(side.start.add(side.direction().times(Rational(third, 3))))
+    }
+  }
+
+  start = rng.below(padded.size)
+  rewritten = padded[start..] + padded[..=start]
+  expect Polygon.new(rewritten) == polygon and Polygon.new(rewritten.reversed()) == polygon
 }
