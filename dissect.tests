@@ -1,28 +1,11 @@
-import ./helpers { plain_area, plainly_tiles, random_polygon }
+import random
+import ./helpers { random_outline, random_polygon, random_skew }
+import ./test/model { plain_area, plainly_dissects }
 
 const cross = "1,0 2,0 2,1 3,1 3,2 2,2 2,3 1,3 1,2 0,2 0,1 1,1"
 
-// Spells out what each motion means, so that it doesn't rely on `Motion.apply`.
-fn is_carried(piece: Piece) -> Bool {
-  if piece.source.size != piece.target.size { return false }
-  for at, start in piece.source {
-    end = piece.target[at]
-    arrives = match piece.motion {
-      :shift(offset) => end.sub(start) == offset
-      :half_turn(center) => end.sub(center) == center.sub(start)
-    }
-
-    if not arrives { return false }
-  }
-
-  true
-}
-
 fn is_dissected(first: Polygon, second: Polygon) -> Bool {
-  pieces = cut(first, second)
-  pieces.all(piece => is_carried(piece))
-    and plainly_tiles(first, pieces.map(piece => piece.source))
-    and plainly_tiles(second, pieces.map(piece => piece.target))
+  plainly_dissects(cut(first, second), first, second)
 }
 
 // Widens or narrows a shape until it has this area.
@@ -58,6 +41,23 @@ test "simple shapes take few pieces, even if both are thin and slanted" {
 test "any two shapes of equal area are cut into each other" (first_seed: u32, second_seed: u32) {
   first = random_polygon(first_seed)
   expect is_dissected(first, with_area(random_polygon(second_seed), first.area()))
+}
+
+fn skewed_polygon(edit rng: random.Rng) -> Polygon {
+  (grid, tries) = (3 + rng.below(9), rng.below(12))
+  cells = random_outline(edit rng, grid, tries)
+  Polygon(random_skew(edit rng).place(cells))
+}
+
+test "slanted shapes with negative and fractional corners are cut into each other" (seed: u32) {
+  var rng = random.new(seed)
+  (first, other) = (skewed_polygon(edit rng), skewed_polygon(edit rng))
+
+  // Scaling both ways brings the areas close, so that the last stretch leaves no needle.
+  ratio = first.area().div(other.area()).to_float() else panic("both areas are small")
+  scale = Rational((10.0 * ratio.sqrt()).to_int_clamped(1, 1_000), 10)
+  near = Polygon(other.corners.map(corner => corner.times(scale)))
+  expect is_dissected(first, with_area(near, first.area()))
 }
 
 test "huge and tiny shapes far from the origin are cut exactly" {

@@ -1,5 +1,4 @@
-// Shapes for the tests of every module, and slow, plain models of what it means to be simple and to
-// tile a shape. The models share only the arithmetic with the package.
+// Shapes for the tests of every module, and a slow, plain model of what it means to be simple.
 
 import random
 import ./geometry/point { Point }
@@ -94,62 +93,4 @@ pub fn is_simple(outline: [Cell]) -> Bool {
   }
 
   true
-}
-
-// Convex pieces tile a polygon if they lie inside it, don't overlap, and add up to its area.
-pub fn plainly_tiles(polygon: Polygon, pieces: [List<Point>]) -> Bool {
-  var total = Rational(0)
-  for at, piece in pieces {
-    if not is_plainly_convex(piece) or not is_within(piece, polygon.corners) { return false }
-    if not pieces[..at].all(other => shuts_out(piece, other) or shuts_out(other, piece)) {
-      return false
-    }
-
-    total = total.add(plain_area(piece))
-  }
-
-  total == plain_area(polygon.corners)
-}
-
-// Adds up the trapezoids between each side and the x axis.
-pub fn plain_area(corners: [Point]) -> Rational {
-  var total = Rational(0)
-  for (a, b) in pairs(corners) {
-    total = total.add(a.x.sub(b.x).mul(a.y.add(b.y)).div(Rational(2)))
-  }
-
-  total
-}
-
-fn pairs(corners: [Point]) -> List<(Point, Point)> {
-  List.filled_by(corners.size, at => (corners[at], corners[(at + 1) % corners.size]))
-}
-
-fn is_left_of(p: Point, a: Point, b: Point) -> Bool {
-  b.y.sub(a.y).mul(p.x.sub(a.x)).is_below(b.x.sub(a.x).mul(p.y.sub(a.y)))
-}
-
-fn is_plainly_convex(piece: [Point]) -> Bool {
-  piece.size >= 3
-    and pairs(piece).all(((a, b)) => piece.count(p => is_left_of(p, a, b)) == piece.size - 2)
-}
-
-// True if one of the piece's sides has all of `other` on or outside its line.
-fn shuts_out(piece: [Point], other: [Point]) -> Bool {
-  pairs(piece).any(((a, b)) => not other.any(p => is_left_of(p, a, b)))
-}
-
-// No side of the outline runs through the piece, and a point in the piece is inside the outline.
-fn is_within(piece: [Point], outline: [Point]) -> Bool {
-  p = piece[0].add(piece[1]).add(piece[2]).times(Rational(1, 3))
-  var crossings = 0
-  for (a, b) in pairs(outline) {
-    if not shuts_out(piece, [a, b]) and not shuts_out([a, b], piece) { return false }
-    (low, high) = if a.y.is_below(b.y) { (a, b) } else { (b, a) }
-    if not p.y.is_below(low.y) and p.y.is_below(high.y) and is_left_of(p, low, high) {
-      crossings += 1
-    }
-  }
-
-  crossings % 2 == 1
 }

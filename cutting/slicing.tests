@@ -1,5 +1,6 @@
 import ../geometry/polygon { Polygon }
-import ../helpers { plainly_tiles, points }
+import ../helpers { points }
+import ../test/model { plainly_tiles }
 
 type Small = Int where -3 <= it <= 3
 

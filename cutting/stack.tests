@@ -1,5 +1,6 @@
 import ../geometry/polygon { Polygon }
-import ../helpers { plainly_tiles, random_polygon }
+import ../helpers { random_polygon }
+import ../test/model { plainly_tiles }
 import ./triangles { triangulate }
 
 test "a shape is gathered into the rectangle, and the rectangle is scattered over it" (seed: u32) {

@@ -1,5 +1,6 @@
 import ../geometry/polygon { Polygon }
-import ../helpers { plainly_tiles, points }
+import ../helpers { points }
+import ../test/model { plainly_tiles }
 
 // The parts tile `after`, and their motions, run backward, make them tile `before`.
 fn rearranges(before: Str, steps: [Step], after: Str) -> Bool {

@@ -1,4 +1,5 @@
-import ../helpers { plainly_tiles, points }
+import ../helpers { points }
+import ../test/model { plainly_tiles }
 
 fn tiles_square(text: Str) -> Bool {
   square = Polygon.parse("0,0 2,0 2,2 0,2")

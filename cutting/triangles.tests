@@ -1,4 +1,5 @@
-import ../helpers { plainly_tiles, random_polygon }
+import ../helpers { random_polygon }
+import ../test/model { plainly_tiles }
 
 fn is_triangulated(polygon: Polygon) -> Bool {
   triangles = triangulate(polygon).map(triangle => triangle.corners())

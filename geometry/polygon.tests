@@ -1,5 +1,6 @@
 import random
-import ../helpers { Cell, is_simple, plain_area, random_outline, random_skew }
+import ../helpers { Cell, is_simple, random_outline, random_skew }
+import ../test/model { plain_area }
 
 fn area_of(text: Str) -> Text { "{Polygon.parse(text).area()}" }
 

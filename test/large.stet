@@ -1,7 +1,8 @@
-// Cuts shapes that come close to the default limit of pieces, as a user's program would. Each
-// answer has passed the package's own check of the tiling.
+// Cuts shapes that come close to the default limit of pieces, as a user's program would, and has
+// the plain model judge each answer.
 
 import dissect { Point, Polygon, Rational }
+import ./model { plainly_dissects }
 
 fn rectangle_like(shape: Polygon, width: Int) -> Polygon {
   (x, y, zero) = (Rational(width), shape.area().div(Rational(width)), Rational(0))
@@ -30,6 +31,7 @@ fn check(name: Str, first: Polygon, second: Polygon) {
   start = Clock.monotonic()
   pieces = dissect.cut(first, second)
   Console.print("{name}: {pieces.size} pieces in {Clock.monotonic() - start}")
+  if not plainly_dissects(pieces, first, second) { panic("the plain model rejects the {name}") }
 }
 
 fn main() {

@@ -1,0 +1,115 @@
+// A slow, plain model of what it means to dissect a shape, for the tests and for large.stet. It
+// shares only the arithmetic with the package.
+
+import dissect { Piece, Point, Polygon, Rational }
+
+pub fn plainly_dissects(pieces: [Piece], first: Polygon, second: Polygon) -> Bool {
+  pieces.all(piece => is_carried(piece))
+    and plainly_tiles(first, pieces.map(piece => piece.source))
+    and plainly_tiles(second, pieces.map(piece => piece.target))
+}
+
+// Spells out what each motion means, so that it doesn't rely on `Motion.apply`.
+fn is_carried(piece: Piece) -> Bool {
+  if piece.source.size != piece.target.size { return false }
+  for at, start in piece.source {
+    end = piece.target[at]
+    arrives = match piece.motion {
+      :shift(offset) => end.sub(start) == offset
+      :half_turn(center) => end.sub(center) == center.sub(start)
+    }
+
+    if not arrives { return false }
+  }
+
+  true
+}
+
+// Convex pieces tile a polygon if they lie inside it, don't overlap, and add up to its area.
+pub fn plainly_tiles(polygon: Polygon, pieces: [List<Point>]) -> Bool {
+  if not pieces.all(piece => is_plainly_convex(piece)) { return false }
+
+  // Each piece has to keep clear of the outline's sides and of the pieces before it.
+  var obstacles = pairs(polygon.corners).map(((a, b)) => Obstacle.new([a, b]))
+  var total = Rational(0)
+  for piece in pieces {
+    placed = Obstacle.new(piece)
+    if obstacles.any(obstacle => obstacle.runs_into(placed)) { return false }
+    middle = piece[0].add(piece[1]).add(piece[2]).times(Rational(1, 3))
+    if not is_inside(middle, polygon.corners) { return false }
+
+    obstacles.push(placed)
+    total = total.add(plain_area(piece))
+  }
+
+  total == plain_area(polygon.corners)
+}
+
+// Adds up the trapezoids between each side and the x axis.
+pub fn plain_area(corners: [Point]) -> Rational {
+  var total = Rational(0)
+  for (a, b) in pairs(corners) {
+    total = total.add(a.x.sub(b.x).mul(a.y.add(b.y)).div(Rational(2)))
+  }
+
+  total
+}
+
+fn pairs(corners: [Point]) -> List<(Point, Point)> {
+  List.filled_by(corners.size, at => (corners[at], corners[(at + 1) % corners.size]))
+}
+
+fn is_left_of(p: Point, a: Point, b: Point) -> Bool {
+  b.y.sub(a.y).mul(p.x.sub(a.x)).is_below(b.x.sub(a.x).mul(p.y.sub(a.y)))
+}
+
+pub fn is_plainly_convex(piece: [Point]) -> Bool {
+  piece.size >= 3
+    and pairs(piece).all(((a, b)) => piece.count(p => is_left_of(p, a, b)) == piece.size - 2)
+}
+
+// True if one of the piece's sides has all of `other` on or outside its line.
+fn shuts_out(piece: [Point], other: [Point]) -> Bool {
+  pairs(piece).any(((a, b)) => not other.any(p => is_left_of(p, a, b)))
+}
+
+// Counts the sides that a ray from the point to the right crosses.
+fn is_inside(p: Point, outline: [Point]) -> Bool {
+  var crossings = 0
+  for at, a in outline {
+    b = outline[(at + 1) % outline.size]
+    if p.y.is_below(a.y) == p.y.is_below(b.y) { continue }
+    (low, high) = if a.y.is_below(b.y) { (a, b) } else { (b, a) }
+    if is_left_of(p, low, high) { crossings += 1 }
+  }
+
+  crossings % 2 == 1
+}
+
+// A convex piece or a side, with the box around it in floats.
+data Obstacle { corners: List<Point>, left: F64, right: F64, bottom: F64, top: F64 }
+
+fn Obstacle.new(corners: [Point]) -> Obstacle {
+  (left, right) = rough_range(corners.map(corner => corner.x))
+  (bottom, top) = rough_range(corners.map(corner => corner.y))
+  Obstacle { corners, left, right, bottom, top }
+}
+
+fn Obstacle.runs_into(self, other: Obstacle) -> Bool {
+  // This spares most pairs the exact test. It's safe because rounding never swaps two numbers.
+  if @right < other.left or other.right < @left or @top < other.bottom or other.top < @bottom {
+    return false
+  }
+
+  not shuts_out(@corners, other.corners) and not shuts_out(other.corners, @corners)
+}
+
+fn rough_range(numbers: [Rational]) -> (F64, F64) {
+  var low = F64.infinity(), high = -F64.infinity()
+  for number in numbers {
+    rounded = number.to_float() else return (-F64.infinity(), F64.infinity())
+    (low, high) = (min(low, rounded), max(high, rounded))
+  }
+
+  (low, high)
+}
