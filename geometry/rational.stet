@@ -1,13 +1,26 @@
 // Exact fractions of any size.
 
+must only panic explicitly
+
 import big { Integer }
+import ./gcd { are_coprime, common_divisor, small_common_divisor }
 import ./ratio { Ratio }
 
 // A fraction in lowest terms, so `==` compares values.
 pub type Rational { pub readonly numerator: Integer, pub readonly denominator: Integer }
-  claim @bottom() > 0
+  claim @bottom() > 0 and are_coprime(@top(), @bottom())
 
 Rational is Equal
+
+pub proof fn Rational.equals_by_value(self, other: Rational) {
+  claim (self == other) == @is_exactly(other.ratio())
+
+  @numerator.equals_by_value(other.numerator)
+  @denominator.equals_by_value(other.denominator)
+  if @is_exactly(other.ratio()) {
+    gcd.lowest_terms_are_unique(@top(), @bottom(), other.top(), other.bottom())
+  }
+}
 
 pub Rational is Shown {
   fn text(self) -> Text {
@@ -55,18 +68,38 @@ fn reduced(take top: Integer, take bottom: Integer) -> Rational {
   proved require bottom.value() != 0
   claim result.is_exactly(Ratio { top: (old top).value(), bottom: (old bottom).value() })
 
-  common = Integer.from_sign_and_magnitude(bottom.negative, top.magnitude.gcd(bottom.magnitude))
+  if top.to_int() is some(p) and bottom.to_int() is some(q) and p > Int.min_value() and q > 0 {
+    // Most numbers are short, and this way they need no memory on the way.
+    factor = small_common_divisor(p.abs(), q)
+    proof gcd.signs_are_ignored(p, q, p.abs(), q)
+    proof gcd.links_join(p, q, p.abs(), q, factor, 0)
+    proof gcd.is_not_zero(p, q, factor)
+    if factor == 1 { return Rational { numerator: top, denominator: bottom } }
+
+    proof gcd.divides_out(p, q, factor, p / factor, q / factor, p % factor, q % factor)
+    return Rational {
+      numerator: Integer.from_int(p / factor),
+      denominator: Integer.from_int(q / factor),
+    }
+  }
+
+  greatest = common_divisor(top, bottom)
+  proof gcd.is_not_zero(top.value(), bottom.value(), greatest.value())
+  common = Integer.from_sign_and_magnitude(bottom.negative, greatest.magnitude)
   if common.to_int() == 1 { return Rational { numerator: top, denominator: bottom } }
-  Rational { numerator: exact_quotient(top, common), denominator: exact_quotient(bottom, common) }
-}
 
-// The library's gcd isn't proved, so this checks that it does divide.
-fn exact_quotient(number: Integer, divisor: Integer) -> Integer {
-  claim result.value() * divisor.value() == number.value()
-
-  division = number.div_rem_truncated(divisor) else panic("a common divisor is never zero")
-  if not division.remainder.is_zero() { panic("a common divisor leaves no remainder") }
-  division.quotient
+  above = top.div_rem_truncated(common) else never
+  below = bottom.div_rem_truncated(common) else never
+  proof gcd.divides_out(
+    top.value(),
+    bottom.value(),
+    common.value(),
+    above.quotient.value(),
+    below.quotient.value(),
+    above.remainder.value(),
+    below.remainder.value(),
+  )
+  Rational { numerator: above.quotient, denominator: below.quotient }
 }
 
 pub fn Rational.add(self, other: Rational) -> Rational {
@@ -105,12 +138,14 @@ pub fn Rational.half(self) -> Rational {
 pub fn Rational.neg(self) -> Rational {
   claim result.top() == -@top() and result.bottom() == @bottom()
 
+  proof gcd.sign_keeps_coprime(@top(), @bottom())
   Rational { numerator: @numerator.neg(), denominator: @denominator }
 }
 
 pub fn Rational.abs(self) -> Rational {
   claim result.top() == max(@top(), -@top()) and result.bottom() == @bottom()
 
+  proof gcd.sign_keeps_coprime(@top(), @bottom())
   Rational { numerator: @numerator.abs(), denominator: @denominator }
 }
 
@@ -119,7 +154,8 @@ pub fn Rational.floor(self) -> Rational {
   claim result.bottom() == 1
   claim result.top() * @bottom() <= @top() < (result.top() + 1) * @bottom()
 
-  division = @numerator.div_rem_floor(@denominator) else panic("a denominator is never zero")
+  division = @numerator.div_rem_floor(@denominator) else never
+  proof gcd.one_is_coprime(division.quotient.value())
   Rational { numerator: division.quotient, denominator: Integer.from_int(1) }
 }
 

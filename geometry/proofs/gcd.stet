@@ -1,0 +1,147 @@
+// Lemmas about common divisors.
+
+part of gcd
+
+proof fn linked_by(matrix: Matrix, first: Int, second: Int, x: Int, y: Int) {
+  require matrix.links(first, second, x, y)
+  claim same_divisors(first, second, x, y)
+
+  unfold same_divisors(first, second, x, y)
+}
+
+pub proof fn signs_are_ignored(first: Int, second: Int, x: Int, y: Int) {
+  require x == first or x == -first, y == second or y == -second
+  claim same_divisors(first, second, x, y)
+
+  (a, d) = (if x == first { 1 } else { -1 }, if y == second { 1 } else { -1 })
+  linked_by(Matrix { a, b: 0, c: 0, d }, first, second, x, y)
+}
+
+pub proof fn links_join(first: Int, second: Int, x: Int, y: Int, u: Int, v: Int) {
+  require same_divisors(first, second, x, y), same_divisors(x, y, u, v)
+  claim same_divisors(first, second, u, v)
+
+  unfold same_divisors(first, second, x, y)
+  unfold same_divisors(x, y, u, v)
+  prove every m: Matrix {
+    every n: Matrix {
+      if m.links(first, second, x, y) and n.links(x, y, u, v) { same_divisors(first, second, u, v) }
+    }
+  } by {
+    product = Matrix {
+      a: m.a * n.a + m.b * n.c,
+      b: m.a * n.b + m.b * n.d,
+      c: m.c * n.a + m.d * n.c,
+      d: m.c * n.b + m.d * n.d,
+    }
+
+    prove product.a * product.d - product.b * product.c
+      == (m.a * m.d - m.b * m.c) * (n.a * n.d - n.b * n.c)
+    linked_by(product, first, second, u, v)
+  }
+}
+
+proof fn euclid_step(first: Int, second: Int, x: Int, y: Int, quotient: Int, remainder: Int) {
+  require same_divisors(first, second, x, y), x == quotient * y + remainder
+  claim same_divisors(first, second, y, remainder)
+
+  linked_by(Matrix { a: quotient, b: 1, c: 1, d: 0 }, x, y, y, remainder)
+  links_join(first, second, x, y, y, remainder)
+}
+
+proof fn undone(m: Matrix, x: Int, y: Int, u: Int, v: Int) {
+  require m.a * m.d - m.b * m.c == 1 or m.a * m.d - m.b * m.c == -1
+  require u == x * m.d - y * m.b, v == y * m.a - x * m.c
+  claim same_divisors(x, y, max(u, -u), max(v, -v))
+
+  prove m.a * u + m.b * v == (m.a * m.d - m.b * m.c) * x
+  prove m.c * u + m.d * v == (m.a * m.d - m.b * m.c) * y
+
+  if m.a * m.d - m.b * m.c == 1 {
+    linked_by(m, x, y, u, v)
+  } else {
+    linked_by(Matrix { a: -m.a, b: -m.b, c: -m.c, d: -m.d }, x, y, u, v)
+  }
+
+  signs_are_ignored(u, v, max(u, -u), max(v, -v))
+  links_join(x, y, u, v, max(u, -u), max(v, -v))
+}
+
+// Dividing a pair by its greatest common divisor leaves no remainders, and nothing more in common.
+pub proof fn divides_out(
+  first: Int,
+  second: Int,
+  divisor: Int,
+  x: Int,
+  y: Int,
+  x_rest: Int,
+  y_rest: Int,
+) {
+  require same_divisors(first, second, divisor, 0) or same_divisors(first, second, -divisor, 0)
+  require first == x * divisor + x_rest, second == y * divisor + y_rest
+  require max(x_rest, -x_rest) < max(divisor, -divisor),
+    max(y_rest, -y_rest) < max(divisor, -divisor)
+  claim x_rest == 0 and y_rest == 0 and are_coprime(x, y)
+
+  signs_are_ignored(-divisor, 0, divisor, 0)
+  if same_divisors(first, second, -divisor, 0) {
+    links_join(first, second, -divisor, 0, divisor, 0)
+  }
+
+  unfold same_divisors(first, second, divisor, 0)
+  prove every m: Matrix {
+    if m.links(first, second, divisor, 0) { x_rest == 0 and y_rest == 0 and are_coprime(x, y) }
+  } by {
+    small_multiple_is_zero(m.a - x, divisor)
+    small_multiple_is_zero(m.c - y, divisor)
+    linked_by(m, x, y, 1, 0)
+  }
+}
+
+proof fn small_multiple_is_zero(factor: Int, divisor: Int) {
+  require max(factor * divisor, -factor * divisor) < max(divisor, -divisor)
+  claim factor == 0
+}
+
+// A fraction has only one way to be written in lowest terms.
+pub proof fn lowest_terms_are_unique(p: Int, q: Int, r: Int, s: Int) {
+  require are_coprime(p, q), are_coprime(r, s), q > 0, s > 0, p * s == r * q
+  claim p == r and q == s
+
+  lowest_bottom_is_least(p, q, r, s)
+  lowest_bottom_is_least(r, s, p, q)
+}
+
+proof fn lowest_bottom_is_least(p: Int, q: Int, r: Int, s: Int) {
+  require are_coprime(p, q), q > 0, s > 0, p * s == r * q
+  claim q <= s
+
+  unfold same_divisors(p, q, 1, 0)
+  prove every m: Matrix {
+    if m.links(p, q, 1, 0) { q <= s }
+  } by {
+    prove (p * m.d - m.b * q) * s == q * (r * m.d - m.b * s)
+    if s < q { small_multiple_is_zero(r * m.d - m.b * s, q) }
+  }
+}
+
+pub proof fn is_not_zero(first: Int, second: Int, divisor: Int) {
+  require same_divisors(first, second, divisor, 0), second != 0
+  claim divisor != 0
+
+  unfold same_divisors(first, second, divisor, 0)
+}
+
+pub proof fn sign_keeps_coprime(first: Int, second: Int) {
+  require are_coprime(first, second)
+  claim are_coprime(-first, second)
+
+  signs_are_ignored(-first, second, first, second)
+  links_join(-first, second, first, second, 1, 0)
+}
+
+pub proof fn one_is_coprime(number: Int) {
+  claim are_coprime(number, 1)
+
+  linked_by(Matrix { a: number, b: 1, c: 1, d: 0 }, number, 1, 1, 0)
+}
