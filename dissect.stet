@@ -19,6 +19,7 @@ import ./geometry/polygon
 import ./geometry/rational
 import ./geometry/segment
 import ./geometry/ratio { equality_carries, sums_agree }
+import ./geometry/plane
 
 pub type Rational = rational.Rational
 pub type Point = point.Point
@@ -27,8 +28,9 @@ pub type Segment = segment.Segment
 pub type Polygon = polygon.Polygon
 pub type PolygonError = polygon.PolygonError
 
-// Only claims use this, to state exact values.
+// Only claims use these, to state exact values.
 pub type Ratio = ratio.Ratio
+pub type Spot = plane.Spot
 
 pub const default_max_pieces = 10_000
 

@@ -1,5 +1,9 @@
 // Points of the plane, which also stand for vectors. The y axis points up.
 
+must only panic explicitly
+
+import big { Integer }
+import ./plane { Spot, keeps_sign, leftness, precedes, rise, run }
 import ./ratio { Ratio, equality_carries, sums_agree }
 import ./rational { Rational }
 
@@ -7,6 +11,25 @@ pub data Point { x: Rational, y: Rational }
 
 pub Point is Shown {
   fn text(self) -> Text { "({@x}, {@y})" }
+}
+
+pub spec fn Point.spot(self) -> Spot {
+  Spot { x: @x.top() * @y.bottom(), y: @y.top() * @x.bottom(), scale: @x.bottom() * @y.bottom() }
+}
+
+// Points are compared by where they are, coordinate by coordinate.
+pub proof fn Point.compares_by_place(self, other: Point) {
+  claim (@x == other.x) == (run(@spot(), other.spot()) == 0)
+  claim (@y == other.y) == (rise(@spot(), other.spot()) == 0)
+  claim @x.is_below(other.x) == (run(@spot(), other.spot()) > 0)
+  claim @y.is_below(other.y) == (rise(@spot(), other.spot()) > 0)
+
+  @x.equals_by_value(other.x)
+  @y.equals_by_value(other.y)
+  across = other.x.top() * @x.bottom() - @x.top() * other.x.bottom()
+  upward = other.y.top() * @y.bottom() - @y.top() * other.y.bottom()
+  keeps_sign(across, @y.bottom() * other.y.bottom(), run(@spot(), other.spot()))
+  keeps_sign(upward, @x.bottom() * other.x.bottom(), rise(@spot(), other.spot()))
 }
 
 pub fn Point.new(x: Int, y: Int) -> Point { Point { x: Rational(x), y: Rational(y) } }
@@ -51,10 +74,28 @@ pub spec fn determinant(a: Point, b: Point) -> Ratio {
 
 // Returns 1 if the path from `a` through `b` to `c` turns left, -1 if it turns right, and 0 if the
 // three points are in line.
-pub fn turn(a: Point, b: Point, c: Point) -> Int { b.sub(a).cross(c.sub(a)).sign() }
+pub fn turn(a: Point, b: Point, c: Point) -> Int {
+  claim result == leftness(a.spot(), b.spot(), c.spot()).sign()
+
+  // Only the sign matters, so nothing is reduced, and the denominators are multiplied out.
+  forward = gap(a.x, b.x).mul(gap(a.y, c.y)).mul(b.y.denominator.mul(c.x.denominator))
+  backward = gap(a.y, b.y).mul(gap(a.x, c.x)).mul(b.x.denominator.mul(c.y.denominator))
+  prove forward.value() - backward.value() == leftness(a.spot(), b.spot(), c.spot())
+  forward.compare(backward)
+}
+
+// The difference between two numbers, times both denominators.
+fn gap(start: Rational, end: Rational) -> Integer {
+  claim result.value() == end.top() * start.bottom() - start.top() * end.bottom()
+
+  end.numerator.mul(start.denominator).sub(start.numerator.mul(end.denominator))
+}
 
 // Orders points from left to right, and upward where they tie. Along any line, that's the order in
 // which they lie on it.
 pub fn Point.is_before(self, other: Point) -> Bool {
+  claim result == precedes(@spot(), other.spot())
+
+  proof @compares_by_place(other)
   if @x == other.x { @y.is_below(other.y) } else { @x.is_below(other.x) }
 }
