@@ -1,5 +1,9 @@
 // The two ways in which a piece may move.
 
+must only panic explicitly
+
+part proofs/motion
+
 import ./point { Point }
 import ./ratio { Ratio, equality_carries, sums_agree }
 import ./rational { Rational }
@@ -53,6 +57,19 @@ fn opposite(number: Rational, center: Rational) -> Rational {
 
 // Returns the motion that undoes this one.
 pub fn Motion.inverse(self) -> Motion {
+  claim every point: Point { result.apply(@apply(point)) == point } by {
+    cases self
+    if self is :shift(offset) {
+      shift_is_undone(point.x, offset.x)
+      shift_is_undone(point.y, offset.y)
+    }
+
+    if self is :half_turn(center) {
+      turn_is_undone(point.x, center.x)
+      turn_is_undone(point.y, center.y)
+    }
+  }
+
   match self {
     :shift(offset) => :shift(offset.neg())
     :half_turn(_) => self
@@ -61,6 +78,29 @@ pub fn Motion.inverse(self) -> Motion {
 
 // Returns the one motion that has the effect of this one followed by `next`.
 pub fn Motion.then(self, next: Motion) -> Motion {
+  claim every point: Point { result.apply(point) == next.apply(@apply(point)) } by {
+    cases self, next
+    if self is :shift(a) and next is :shift(b) {
+      shift_then_shift(point.x, a.x, b.x)
+      shift_then_shift(point.y, a.y, b.y)
+    }
+
+    if self is :shift(a) and next is :half_turn(b) {
+      shift_then_turn(point.x, a.x, b.x)
+      shift_then_turn(point.y, a.y, b.y)
+    }
+
+    if self is :half_turn(a) and next is :shift(b) {
+      turn_then_shift(point.x, a.x, b.x)
+      turn_then_shift(point.y, a.y, b.y)
+    }
+
+    if self is :half_turn(a) and next is :half_turn(b) {
+      turn_then_turn(point.x, a.x, b.x)
+      turn_then_turn(point.y, a.y, b.y)
+    }
+  }
+
   match (self, next) {
     (:shift(first), :shift(second)) => :shift(first.add(second))
     (:shift(offset), :half_turn(center)) => :half_turn(center.sub(offset.half()))
