@@ -1,5 +1,7 @@
 // Simple polygons. Every Polygon has been checked, so the code that cuts one can rely on it.
 
+import ./outline as outlines { exact_signed_area, retraces, shoelace, winding }
+import ./plane { Spot, leftness }
 import ./point { Point, determinant, turn }
 import ./ratio { Ratio, equality_carries, sums_agree }
 import ./rational { Rational }
@@ -8,6 +10,7 @@ import ./segment { Segment, sides }
 // The corners run counterclockwise from the leftmost, and none is repeated or lies straight between
 // its neighbors. So one shape is one value, however its outline was written.
 pub type Polygon { pub readonly corners: List<Point> }
+  claim @corners.size >= 3 and exact_signed_area(@corners).top > 0
 
 Polygon is Equal
 
@@ -27,14 +30,78 @@ pub PolygonError is Shown {
 // Makes a polygon from its corners, which may run either way round. A corner may be given twice in
 // a row, or again at the end.
 pub fn Polygon.new(outline: [Point]) -> Polygon fails PolygonError {
+  spec given_area = exact_signed_area(outline)
+
+  // The polygon is the shape that was given, with the same area and the same inside.
+  claim if succeeds { result.exact_area().equals(given_area.abs()) }
+  claim if succeeds {
+    every spot: Spot {
+      winding(result.corners, spot) == given_area.top.sign() * winding(outline, spot)
+    }
+  }
+
+  var corners = without_repeats(outline)
+  if corners.size < 3 { fail :too_few_corners }
+  check_simple(sides(corners))
+
+  area = signed_area(corners)
+  if area.is_zero() { panic("a simple outline has area") }
+  spec direction = area.sign()
+  proof {
+    outlines.retracing_keeps_area(corners, outline, 1)
+    ratio.signs_agree(area.ratio(), exact_signed_area(corners))
+    ratio.signs_agree(exact_signed_area(corners), given_area)
+    outlines.reversal_retraces(corners)
+    outlines.retracing_carries(corners.reversed(), corners, outline, -1)
+  }
+
+  if area.sign() < 0 { corners.reverse() }
+  prove retraces(corners, outline, direction)
+  turning = without_straight_corners(corners)
+  ordered = from_leftmost(turning)
+  proof {
+    outlines.retracing_carries(turning, corners, outline, direction)
+    outlines.retracing_carries(ordered, turning, outline, direction)
+    outlines.retracing_keeps_area(ordered, outline, direction)
+    ratio.signs_agree(exact_signed_area(ordered), given_area.abs())
+    outlines.area_needs_three_corners(ordered)
+    prove every spot: Spot { winding(ordered, spot) == direction * winding(outline, spot) } by {
+      outlines.retracing_keeps_winding(ordered, outline, direction, spot)
+    }
+  }
+
+  Polygon { corners: ordered }
+}
+
+// An outline's corners, without any that's the same as the next one round.
+pub spec fn unrepeated(outline: [Point]) -> [Point] {
+  corners = outline.deduped()
+  if corners.size > 1 and corners[0] == corners[corners.size - 1] {
+    corners[..corners.size - 1]
+  } else {
+    corners
+  }
+}
+
+fn without_repeats(outline: [Point]) -> List<Point> {
+  claim result == unrepeated(outline) and retraces(result, outline, 1)
+
   var corners = copy outline
   corners.dedup()
-  if corners.size > 1 and corners[0] == corners[corners.size - 1] { _ = corners.pop() }
-  if corners.size < 3 { fail :too_few_corners }
+  proof outlines.dedup_retraces(outline)
+  if corners.size > 1 and corners[0] == corners[corners.size - 1] {
+    spec (front, last) = (corners[..corners.size - 1], corners[corners.size - 1])
+    proof {
+      plane.reordered(front[front.size - 1].spot(), last.spot(), last.spot())
+      outlines.shortcut_retraces(front, last, [])
+      prove front + [last] == corners
+      outlines.retracing_carries(front, corners, outline, 1)
+    }
 
-  check_simple(sides(corners))
-  if signed_area(corners).sign() < 0 { corners.reverse() }
-  Polygon { corners: from_leftmost(without_straight_corners(corners)) }
+    _ = corners.pop()
+  }
+
+  corners
 }
 
 // Reads corners with spaces between them, as in "0,0 4,0 1/2,2.5".
@@ -50,17 +117,11 @@ pub fn Polygon.area(self) -> Rational {
   signed_area(@corners)
 }
 
-pub spec fn Polygon.exact_area(self) -> Ratio { shoelace(@corners, @corners.size).half() }
-
-// The first terms of the shoelace formula, all of which add up to twice the area.
-pub spec fn shoelace(corners: [Point], terms: Int) -> Ratio {
-  if not (0 < terms <= corners.size) { return Ratio { top: 0, bottom: 1 } }
-  shoelace(corners, terms - 1).plus(determinant(corners[terms - 1], corners[terms % corners.size]))
-}
+pub spec fn Polygon.exact_area(self) -> Ratio { exact_signed_area(@corners) }
 
 // The area inside an outline, which is negative if the outline runs clockwise.
 fn signed_area(corners: [Point]) -> Rational {
-  claim result.is_exactly(shoelace(corners, corners.size).half())
+  claim result.is_exactly(exact_signed_area(corners))
 
   var doubled = Rational(0)
   for at, corner in corners {
@@ -110,20 +171,39 @@ pub fn turn_at(corners: [Point], at: Int) -> Int {
   turn(corners[(at - 1).floor_mod(corners.size)], corners[at], corners[(at + 1) % corners.size])
 }
 
+// Each corner is judged by the neighbors that it has once the earlier ones have gone, so that no
+// single drop changes the shape.
 fn without_straight_corners(corners: [Point]) -> List<Point> {
+  claim retraces(result, corners, 1)
+
   var kept = List<Point>()
+  proof outlines.retraces_itself(corners)
   for at, corner in corners {
-    if turn_at(corners, at) != 0 { kept.push(corner) }
+    invariant retraces(kept + corners[at..], corners, 1)
+
+    previous = kept.last() else corners[corners.size - 1]
+    next = corners.get(at + 1) else kept.first() else corner
+    prove kept + corners[at..] == kept + [corner] + corners[at + 1..]
+    if turn(previous, corner, next) != 0 {
+      kept.push(corner)
+    } else {
+      proof outlines.shortcut_retraces(kept, corner, corners[at + 1..])
+      proof outlines.retracing_carries(kept + corners[at + 1..], kept + corners[at..], corners, 1)
+    }
   }
 
   kept
 }
 
 fn from_leftmost(corners: [Point]) -> List<Point> {
+  claim retraces(result, corners, 1)
+
   var leftmost = 0
   for at, corner in corners {
     if corner.is_before(corners[leftmost]) { leftmost = at }
   }
 
+  proof outlines.rotation_retraces(corners[..leftmost], corners[leftmost..])
+  prove corners[..leftmost] + corners[leftmost..] == corners
   corners[leftmost..] + corners[..leftmost]
 }

@@ -24,6 +24,15 @@ pub spec fn Ratio.over(self, other: Ratio) -> Ratio {
 
 pub spec fn Ratio.half(self) -> Ratio { Ratio { top: @top, bottom: 2 * @bottom } }
 
+pub spec fn Ratio.abs(self) -> Ratio {
+  Ratio { top: max(@top, -@top), bottom: max(@bottom, -@bottom) }
+}
+
+pub proof fn signs_agree(a: Ratio, b: Ratio) {
+  require a.equals(b), a.bottom > 0, b.bottom > 0
+  claim a.top.sign() == b.top.sign()
+}
+
 pub proof fn equality_carries(a: Ratio, b: Ratio, c: Ratio) {
   require a.equals(b), b.equals(c)
   claim a.equals(c)
@@ -34,4 +43,10 @@ pub proof fn sums_agree(a: Ratio, b: Ratio, same_a: Ratio, same_b: Ratio) {
   require a.equals(same_a), b.equals(same_b)
   claim a.plus(b).equals(same_a.plus(same_b))
   claim a.minus(b).equals(same_a.minus(same_b))
+}
+
+pub proof fn tops_add(a: Ratio, b: Ratio, a_top: Int, b_top: Int, bottom: Int) {
+  require a.equals(Ratio { top: a_top, bottom }), b.equals(Ratio { top: b_top, bottom })
+  claim a.plus(b).equals(Ratio { top: a_top + b_top, bottom })
+  claim a.minus(b).equals(Ratio { top: a_top - b_top, bottom })
 }

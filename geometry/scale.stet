@@ -81,3 +81,13 @@ pub proof fn half_units(a: Rational, scale: Int, half: Int) {
   equality_carries(a.half().ratio(), a.ratio().half(), Ratio { top: half, bottom: scale })
   counted(a.half(), scale, half)
 }
+
+pub proof fn product_units(a: Rational, b: Rational, scale: Int) {
+  require fits(a, scale), fits(b, scale)
+  claim a.ratio()
+    .times(b.ratio())
+    .equals(Ratio { top: units(a, scale) * units(b, scale), bottom: scale * scale })
+
+  unfold fits(a, scale)
+  unfold fits(b, scale)
+}

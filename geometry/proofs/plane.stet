@@ -1,0 +1,90 @@
+// Lemmas about a few spots at a time.
+
+part of plane
+
+pub proof fn keeps_sign(number: Int, factor: Int, product: Int) {
+  require factor > 0, product == number * factor
+  claim (product > 0) == (number > 0) and (product < 0) == (number < 0)
+}
+
+pub proof fn swapped(a: Spot, b: Spot) {
+  claim run(b, a) == -run(a, b) and rise(b, a) == -rise(a, b)
+}
+
+pub proof fn reordered(a: Spot, b: Spot, c: Spot) {
+  claim leftness(b, c, a) == leftness(a, b, c) and leftness(c, a, b) == leftness(a, b, c)
+  claim leftness(b, a, c) == -leftness(a, b, c) and leftness(a, c, b) == -leftness(a, b, c)
+  claim leftness(c, b, a) == -leftness(a, b, c)
+  claim leftness(a, a, c) == 0 and leftness(a, c, a) == 0 and leftness(a, c, c) == 0
+}
+
+pub proof fn crossing_turns_back(a: Spot, b: Spot, spot: Spot) {
+  claim crossing(b, a, spot) == -crossing(a, b, spot)
+
+  reordered(a, b, spot)
+  unfold crossing(a, b, spot)
+  unfold crossing(b, a, spot)
+}
+
+pub proof fn crossings_add_up(a: Spot, b: Spot, c: Spot, spot: Spot) {
+  require leftness(a, b, c) == 0
+  claim crossing(a, b, spot) + crossing(b, c, spot) + crossing(c, a, spot) == 0
+
+  reordered(a, b, c)
+  corner_alone(a, b, c, spot)
+  corner_alone(b, c, a, spot)
+  corner_alone(c, a, b, spot)
+  unfold crossing(a, b, spot)
+  unfold crossing(b, c, spot)
+  unfold crossing(c, a, spot)
+}
+
+// Where the upright line through a spot has `a` alone on one side, it meets the two sides from `a`.
+// This says which of the two it meets higher up.
+proof fn corner_alone(a: Spot, b: Spot, c: Spot, spot: Spot) {
+  spec (whole, out, back) = (leftness(a, b, c), leftness(a, b, spot), leftness(c, a, spot))
+  spec is_alone =
+    (run(spot, a) > 0) != (run(spot, b) > 0) and (run(spot, b) > 0) == (run(spot, c) > 0)
+  claim if is_alone and whole == 0 { (out > 0) == (back < 0) and (out < 0) == (back > 0) }
+
+  prove back * run(a, b) + out * run(a, c) == whole * run(a, spot)
+  runs_join(a, spot, b)
+  runs_join(a, spot, c)
+  swapped(a, spot)
+}
+
+pub proof fn runs_join(a: Spot, b: Spot, c: Spot) {
+  claim if run(a, b) >= 0 and run(b, c) >= 0 {
+    run(a, c) >= 0 and (run(a, c) == 0) == (run(a, b) == 0 and run(b, c) == 0)
+  }
+
+  claim if run(a, b) <= 0 and run(b, c) <= 0 {
+    run(a, c) <= 0 and (run(a, c) == 0) == (run(a, b) == 0 and run(b, c) == 0)
+  }
+
+  prove run(a, c) * b.scale == run(a, b) * c.scale + run(b, c) * a.scale
+}
+
+// How a spot is written doesn't change which side of a line it's on.
+pub proof fn rewritten(a: Spot, b: Spot, c: Spot, same_c: Spot) {
+  require coincide(c, same_c)
+  claim leftness(a, b, c).sign() == leftness(a, b, same_c).sign()
+
+  prove leftness(a, b, same_c) * c.scale - leftness(a, b, c) * same_c.scale
+    == run(a, b) * rise(c, same_c) - rise(a, b) * run(c, same_c)
+
+  keeps_sign(leftness(a, b, c), same_c.scale, leftness(a, b, c) * same_c.scale)
+  keeps_sign(leftness(a, b, same_c), c.scale, leftness(a, b, c) * same_c.scale)
+}
+
+pub proof fn rescaled(a: Spot, b: Spot, c: Spot, same_a: Spot, same_b: Spot, same_c: Spot) {
+  require coincide(a, same_a), coincide(b, same_b), coincide(c, same_c)
+  claim leftness(a, b, c).sign() == leftness(same_a, same_b, same_c).sign()
+
+  rewritten(a, b, c, same_c)
+  reordered(a, b, same_c)
+  rewritten(same_c, a, b, same_b)
+  reordered(same_c, a, same_b)
+  rewritten(same_b, same_c, a, same_a)
+  reordered(same_b, same_c, same_a)
+}
