@@ -11,7 +11,7 @@ pub module
 import ./cutting/base { bases_to_try }
 import ./cutting/stack { Stack }
 import ./cutting/steps { Fragment, NoRoom }
-import ./cutting/tiling { tiles }
+import ./cutting/tiling { is_tiling, tiles }
 import ./cutting/triangles { triangulate }
 import ./geometry/motion
 import ./geometry/point
@@ -37,6 +37,11 @@ pub const default_max_pieces = 10_000
 // A convex piece, by its corners in the first shape and in the second, both counterclockwise.
 // `motion` carries each corner of `source` to the corner of `target` at the same position.
 pub data Piece { source: List<Point>, target: List<Point>, motion: Motion }
+
+pub spec fn Piece.is_carried(self) -> Bool {
+  @source.size == @target.size
+    and every at, corner in @source { @motion.carries(corner, @target[at]) }
+}
 
 // `difference` is the first shape's area minus the second's.
 pub data UnequalAreas { first: Rational, second: Rational, difference: Rational }
@@ -69,7 +74,11 @@ pub fn cut(first: Polygon, second: Polygon, max_pieces: Size = default_max_piece
   }
 
   claim if succeeds { result.size <= max_pieces }
-  claim if succeeds { is_dissection(result, first, second) }
+  claim if succeeds { is_tiling(first, result.map(piece => piece.source)) }
+  claim if succeeds { is_tiling(second, result.map(piece => piece.target)) }
+  claim if succeeds {
+    every piece in result { piece.is_carried() }
+  }
 
   (first_area, second_area) = (first.area(), second.area())
   difference = first_area.sub(second_area)
@@ -121,6 +130,12 @@ fn to_piece(fragment: Fragment) -> Piece {
 }
 
 fn is_dissection(pieces: [Piece], first: Polygon, second: Polygon) -> Bool {
+  claim if result {
+    is_tiling(first, pieces.map(piece => piece.source))
+      and is_tiling(second, pieces.map(piece => piece.target))
+      and every piece in pieces { piece.is_carried() }
+  }
+
   pieces.all(piece => piece.source.map(corner => piece.motion.apply(corner)) == piece.target)
     and tiles(first, pieces.map(piece => piece.source))
     and tiles(second, pieces.map(piece => piece.target))

@@ -1,9 +1,25 @@
 // Checks that pieces tile a polygon. It knows nothing of how they were cut.
 
+must only panic explicitly
+
+part proofs/tiling
+
+import ../geometry/convex { covers, is_convex, is_strictly_convex, surrounds }
+import ../geometry/outline { Measure, winding }
+import ../geometry/plane { Spot, rise, run }
 import ../geometry/point { Point }
-import ../geometry/polygon { Polygon, turn_at }
+import ../geometry/polygon { Polygon }
 import ../geometry/rational { Rational }
-import ../geometry/segment { sides }
+
+// The pieces are convex and have area. No spot is inside more of them than the outline winds round
+// it, so none overlap or stick out, and each spot that it winds round is in or on one of them.
+pub spec fn is_tiling(polygon: Polygon, pieces: [List<Point>]) -> Bool {
+  opaque
+  (every piece in pieces { is_strictly_convex(piece) }) and every spot: Spot {
+    pieces.count(piece => surrounds(piece, spot)) <= winding(polygon.corners, spot)
+      and (winding(polygon.corners, spot) == 0 or any piece in pieces { covers(piece, spot) })
+  }
+}
 
 // A point, and the slope of a line through it, which is none if the line is vertical.
 data PointOnLine { point: Point, slope: Rational? }
@@ -15,32 +31,81 @@ data PointOnLine { point: Point, slope: Rational? }
 // each point inside the polygon and none covers any other. Sides cancel exactly when, at each point
 // of each line, as many of them start as end.
 pub fn tiles(polygon: Polygon, pieces: [List<Point>]) -> Bool {
+  claim if result { is_tiling(polygon, pieces) }
+
   if not pieces.all(piece => is_convex(piece)) { return false }
 
-  var balances = Map<PointOnLine, Int>()
+  var balances = Map<PointOnLine, i128>()
   count_ends(edit balances, polygon.corners, -1)
-  for piece in pieces { count_ends(edit balances, piece, 1) }
-  balances.all((_, balance) => balance == 0)
-}
+  for at, piece in pieces {
+    invariant every spot: Spot {
+      tally(balances, spot)
+        == pieces[..at].sum(each => winding(each, spot)) - winding(polygon.corners, spot)
+    }
 
-// True if the outline turns left at every corner and goes round only once, which a star doesn't.
-fn is_convex(corners: [Point]) -> Bool {
-  var leftward_tips = 0
-  for at, corner in corners {
-    if turn_at(corners, at) != 1 { return false }
-    previous = corners[(at - 1).floor_mod(corners.size)]
-    next = corners[(at + 1) % corners.size]
-    if corner.is_before(previous) and corner.is_before(next) { leftward_tips += 1 }
+    count_ends(edit balances, piece, 1)
   }
 
-  leftward_tips == 1
+  if not balances.all((_, balance) => balance == 0) { return false }
+  prove every spot: Spot { tally(balances, spot) == 0 }
+  proof windings_make_a_tiling(polygon, pieces)
+  true
 }
 
-fn count_ends(edit balances: Map<PointOnLine, Int>, corners: [Point], weight: Int) {
-  for side in sides(corners) {
-    direction = side.direction()
-    slope = if direction.x.is_zero() { none } else { some(direction.y.div(direction.x)) }
-    balances.get_or_insert(PointOnLine { point: side.start, slope }, 0) += weight
-    balances.get_or_insert(PointOnLine { point: side.end, slope }, 0) -= weight
+type Weight = Int where -1 <= it <= 1
+
+fn count_ends(edit balances: Map<PointOnLine, i128>, corners: [Point], weight: Weight) {
+  claim every spot: Spot {
+    tally(balances, spot) == tally(old balances, spot) + weight * winding(corners, spot)
   }
+
+  for at, start in corners {
+    invariant every spot: Spot {
+      tally(balances, spot)
+        == tally(old balances, spot) + weight * crossings_up_to(corners, at, spot)
+    }
+
+    end = corners[if at + 1 < corners.size { at + 1 } else { 0 }]
+    count_side(edit balances, start, end, weight)
+    prove every spot: Spot {
+      crossings_up_to(corners, at + 1, spot)
+        == crossings_up_to(corners, at, spot) + plane.crossing(start.spot(), end.spot(), spot)
+    } by {
+      one_more_crossing(corners, at, spot)
+    }
+  }
+}
+
+fn count_side(edit balances: Map<PointOnLine, i128>, start: Point, end: Point, weight: Weight) {
+  claim every spot: Spot {
+    tally(balances, spot)
+      == tally(old balances, spot) + weight * plane.crossing(start.spot(), end.spot(), spot)
+  } by {
+    ends_give_crossing(start, end, slope_between(start, end), spot)
+  }
+
+  slope = slope_between(start, end)
+  add_to(edit balances, PointOnLine { point: start, slope }, weight)
+  add_to(edit balances, PointOnLine { point: end, slope }, -weight)
+}
+
+fn add_to(edit balances: Map<PointOnLine, i128>, key: PointOnLine, weight: Weight) {
+  claim every spot: Spot {
+    tally(balances, spot)
+      == tally(old balances, spot) + if key.passes_below(spot) { weight } else { 0 }
+  }
+
+  balances.get_or_insert(key, 0) += weight
+}
+
+fn slope_between(start: Point, end: Point) -> Rational? {
+  claim is_slope(result, start.spot(), end.spot())
+
+  direction = end.sub(start)
+  proof start.compares_by_place(end)
+  proof ratio.signs_agree(direction.x.ratio(), end.x.ratio().minus(start.x.ratio()))
+  if direction.x.is_zero() { return none }
+  slope = direction.y.div(direction.x)
+  proof slope_is_exact(start, end, direction, slope)
+  slope
 }

@@ -20,16 +20,18 @@ pub Motion is Shown {
   }
 }
 
-pub fn Motion.apply(self, point: Point) -> Point {
-  claim if self is :shift(offset) {
-    result.x.is_exactly(point.x.ratio().plus(offset.x.ratio()))
-      and result.y.is_exactly(point.y.ratio().plus(offset.y.ratio()))
+// True if this motion takes `start` exactly to `end`.
+pub spec fn Motion.carries(self, start: Point, end: Point) -> Bool {
+  match self {
+    :shift(offset) => end.x.is_exactly(start.x.ratio().plus(offset.x.ratio()))
+      and end.y.is_exactly(start.y.ratio().plus(offset.y.ratio()))
+    :half_turn(center) => end.x.is_exactly(exact_opposite(start.x, center.x))
+      and end.y.is_exactly(exact_opposite(start.y, center.y))
   }
+}
 
-  claim if self is :half_turn(center) {
-    result.x.is_exactly(exact_opposite(point.x, center.x))
-      and result.y.is_exactly(exact_opposite(point.y, center.y))
-  }
+pub fn Motion.apply(self, point: Point) -> Point {
+  claim @carries(point, result)
 
   match self {
     :shift(offset) => point.add(offset)
