@@ -33,6 +33,14 @@ pub spec fn leftness(a: Spot, b: Spot, c: Spot) -> Int {
     + c.scale * (a.x * b.y - a.y * b.x)
 }
 
+// True if the spot is in line with `a` and `b`, and between them or at one of them.
+pub spec fn lies_on(a: Spot, b: Spot, spot: Spot) -> Bool {
+  opaque
+  leftness(a, b, spot) == 0
+    and run(spot, a) * run(spot, b) <= 0
+    and rise(spot, a) * rise(spot, b) <= 0
+}
+
 // Counts a side that passes straight below a spot: 1 if it runs to the right, and -1 to the left.
 // A side has its left end and not its right, so a path through a corner is counted once.
 pub spec fn crossing(a: Spot, b: Spot, spot: Spot) -> Int {

@@ -5,7 +5,8 @@ import ./plane { Spot, leftness }
 import ./point { Point, determinant, turn }
 import ./ratio { Ratio, equality_carries, sums_agree }
 import ./rational { Rational }
-import ./segment { Segment, sides }
+import ./segment { Segment }
+import ./simple { find_clash, is_simple_outline }
 
 // The corners run counterclockwise from the leftmost, and none is repeated or lies straight between
 // its neighbors. So one shape is one value, however its outline was written.
@@ -32,6 +33,12 @@ pub PolygonError is Shown {
 pub fn Polygon.new(outline: [Point]) -> Polygon fails PolygonError {
   spec given_area = exact_signed_area(outline)
 
+  claim succeeds == is_simple_outline(unrepeated(outline))
+  claim (fails :too_few_corners) == (unrepeated(outline).size < 3)
+  claim if fails :sides_meet(one, other) {
+    any spot: Spot { one.has(spot) and other.has(spot) }
+  }
+
   // The polygon is the shape that was given, with the same area and the same inside.
   claim if succeeds { result.exact_area().equals(given_area.abs()) }
   claim if succeeds {
@@ -42,7 +49,7 @@ pub fn Polygon.new(outline: [Point]) -> Polygon fails PolygonError {
 
   var corners = without_repeats(outline)
   if corners.size < 3 { fail :too_few_corners }
-  check_simple(sides(corners))
+  if find_clash(corners) is some((one, other)) { fail :sides_meet(one, other) }
 
   area = signed_area(corners)
   if area.is_zero() { panic("a simple outline has area") }
@@ -141,29 +148,6 @@ fn signed_area(corners: [Point]) -> Rational {
   }
 
   doubled.half()
-}
-
-// Sweeps from left to right, so that a side is only compared with those that start before it ends.
-fn check_simple(outline: [Segment]) fails PolygonError {
-  spans = outline.map(side => side.rightward())
-  var order = List.filled_by(outline.size, at => at)
-  order.sort_with((a, b) => spans[a].start.is_before(spans[b].start))
-
-  for rank, first in order {
-    for second in order[rank + 1..] {
-      if spans[first].end.is_before(spans[second].start) { break }
-      if sides_clash(outline, first, second) { fail :sides_meet(outline[first], outline[second]) }
-    }
-  }
-}
-
-// Neighboring sides always share a corner, so they only clash if one runs back along the other.
-fn sides_clash(outline: [Segment], first: Int, second: Int) -> Bool {
-  gap = (first - second).abs()
-  if 1 < gap < outline.size - 1 { return outline[first].meets(outline[second]) }
-
-  (one, other) = (outline[first].direction(), outline[second].direction())
-  one.cross(other).is_zero() and one.dot(other).sign() < 0
 }
 
 // Returns which way the outline turns at a corner, as `turn` does.

@@ -1,6 +1,7 @@
 import random
 import ../helpers { Cell, is_simple, random_outline, random_skew }
 import ../test/model { plain_area }
+import ./segment { sides }
 
 fn area_of(text: Str) -> Text { "{Polygon.parse(text).area()}" }
 

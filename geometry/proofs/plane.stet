@@ -88,3 +88,32 @@ pub proof fn rescaled(a: Spot, b: Spot, c: Spot, same_a: Spot, same_b: Spot, sam
   rewritten(same_b, same_c, a, same_a)
   reordered(same_b, same_c, same_a)
 }
+
+pub proof fn rises_join(a: Spot, b: Spot, c: Spot) {
+  claim if rise(a, b) >= 0 and rise(b, c) >= 0 {
+    rise(a, c) >= 0 and (rise(a, c) == 0) == (rise(a, b) == 0 and rise(b, c) == 0)
+  }
+
+  prove rise(a, c) * b.scale == rise(a, b) * c.scale + rise(b, c) * a.scale
+}
+
+pub proof fn order_carries(a: Spot, b: Spot, c: Spot) {
+  claim not (precedes(a, b) and precedes(b, a))
+  claim if precedes(a, c) { precedes(a, b) or precedes(b, c) }
+  claim if precedes(a, b) and not precedes(c, b) or not precedes(b, a) and precedes(b, c) {
+    precedes(a, c)
+  }
+
+  swapped(a, b)
+  swapped(b, c)
+  swapped(a, c)
+  runs_join(a, b, c)
+  rises_join(a, b, c)
+  rises_join(c, b, a)
+}
+
+// A turn, in terms of the ways from one of its spots to the other two.
+pub proof fn seen_from(spot: Spot, a: Spot, b: Spot) {
+  claim leftness(a, b, spot) * spot.scale
+    == run(spot, a) * rise(spot, b) - rise(spot, a) * run(spot, b)
+}
