@@ -8,11 +8,9 @@
 
 pub module
 
-import ./cutting/base { bases_to_try }
-import ./cutting/stack { Stack }
+import ./cutting/overlay { fewest_fragments, pieces_needed }
 import ./cutting/steps { Fragment, NoRoom }
 import ./cutting/tiling { is_tiling, tiles }
-import ./cutting/triangles { triangulate }
 import ./geometry/motion
 import ./geometry/point
 import ./geometry/polygon
@@ -73,6 +71,9 @@ pub fn cut(first: Polygon, second: Polygon, max_pieces: Size = default_max_piece
       and refusal.difference.is_exactly(exact_difference)
   }
 
+  claim (fails TooManyPieces)
+    == (exact_difference.top == 0 and pieces_needed(first, second) > max_pieces)
+  claim if fails TooManyPieces(refusal) { refusal.max_pieces == max_pieces }
   claim if succeeds { result.size <= max_pieces }
   claim if succeeds { is_tiling(first, result.map(piece => piece.source)) }
   claim if succeeds { is_tiling(second, result.map(piece => piece.target)) }
@@ -91,7 +92,7 @@ pub fn cut(first: Polygon, second: Polygon, max_pieces: Size = default_max_piece
     fail UnequalAreas { first: first_area, second: second_area, difference }
   }
 
-  fragments = overlay(first, second, max_pieces) catch NoRoom(_) {
+  fragments = fewest_fragments(first, second, max_pieces) catch NoRoom(_) {
     fail TooManyPieces { max_pieces }
   }
 
@@ -100,24 +101,11 @@ pub fn cut(first: Polygon, second: Polygon, max_pieces: Size = default_max_piece
   pieces
 }
 
-fn overlay(first: Polygon, second: Polygon, room: Size) -> List<Fragment> fails NoRoom {
-  claim if succeeds { result.size <= room }
-
-  // Every triangle needs a piece, so there's no use in planning for more of them than that.
-  if max(first.corners.size, second.corners.size) - 2 > room { fail NoRoom {} }
-
-  (sources, targets) = (triangulate(first), triangulate(second))
-  var fewest: List<Fragment>? = none
-  for base in bases_to_try(sources + targets) {
-    // A later base is given up as soon as it can't do better.
-    allowed = if fewest is some(fragments) { fragments.size - 1 } else { room }
-    fewest = Stack(targets, base)
-        .scatter(Stack(sources, base).gather(allowed), allowed) catch NoRoom(_) {
-      continue
-    }
+// The limit never changes the pieces.
+pub proof fn limit_changes_nothing(first: Polygon, second: Polygon, one: Size, other: Size) {
+  claim if cut(first, second, one) returns pieces and cut(first, second, other) returns same {
+    pieces == same
   }
-
-  fewest else fail NoRoom {}
 }
 
 fn to_piece(fragment: Fragment) -> Piece {

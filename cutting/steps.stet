@@ -1,9 +1,11 @@
 // The steps that cut pieces and move their parts.
 
+part proofs/steps
+
 import ../geometry/motion { Motion }
 import ../geometry/point { Point }
 import ../geometry/rational { Rational }
-import ./slicing { Gauge }
+import ./slicing { Gauge, Measured }
 
 // A convex piece on its way: where it is now, and the motion that brought it there.
 pub data Fragment { corners: List<Point>, motion: Motion }
@@ -24,29 +26,93 @@ pub fn Fragment.at_rest(take corners: List<Point>) -> Fragment {
   Fragment { corners, motion: :shift(Point(0, 0)) }
 }
 
+// What the steps make of a fragment if there's no limit.
+pub spec fn followed(fragment: Fragment, steps: [Step]) -> [Fragment] {
+  claim result.size >= 1
+
+  last = steps.last() else return [fragment]
+  step_joins_nothing(last, followed(fragment, steps[..steps.size - 1]))
+  followed(fragment, steps[..steps.size - 1]).flat_map(part => last.parts(part))
+}
+
 // Takes a fragment through the steps, and returns its parts.
 pub fn follow(take fragment: Fragment, steps: [Step], room: Int) -> List<Fragment> fails NoRoom {
-  claim if succeeds { result.size <= room }
+  spec all = followed(old fragment, steps)
+  claim fails == (all.size > room)
+  claim if succeeds { result == all }
 
+  proof parts_only_grow(fragment, steps, 0)
   if room < 1 { fail NoRoom {} }
   var parts: List<Fragment> = [fragment]
-  for step in steps {
+  for done, step in steps {
+    invariant parts == followed(old fragment, steps[..done]) and parts.size <= room
+
+    spec before = parts
+    proof parts_only_grow(old fragment, steps, done + 1)
+    prove steps[..done + 1][..done] == steps[..done]
+    prove followed(old fragment, steps[..done + 1]) == before.flat_map(part => step.parts(part))
     var next = List<Fragment>()
-    for part in take parts { next.append(step.apply(part, room - next.size)) }
-    if next.size > room { fail NoRoom {} }
+    for at, part in take parts {
+      invariant next == before[..at].flat_map(each => step.parts(each)) and next.size <= room
+
+      prove before[..at + 1].flat_map(each => step.parts(each)) == next + step.parts(part)
+      prove before[..at + 1].flat_map(each => step.parts(each)).size
+        <= before.flat_map(each => step.parts(each)).size
+      next.append(step.apply(part, room - next.size))
+    }
+
     parts = next
   }
 
   parts
 }
 
-// Only a wrap looks at `room`, since it could make any number of slices.
-fn Step.apply(self, take fragment: Fragment, room: Int) -> List<Fragment> fails NoRoom {
+spec fn Step.parts(self, fragment: Fragment) -> [Fragment] {
+  opaque
+
+  claim result.size >= 1
+
+  if @apply_freely(fragment) is some(parts) { parts } else { too_many(fragment) }
+}
+
+// Parts that can't be made, as when they wouldn't fit in memory, count as more than any limit.
+pub spec fn too_many(fragment: Fragment) -> [Fragment] {
+  opaque
+
+  claim result.size > Int.max_value()
+
+  range_list(0, Int.max_value() + 1).map(_ => fragment)
+}
+
+// Only claims call this. To them, its result is none if it doesn't return.
+fn Step.apply_freely(self, fragment: Fragment) -> List<Fragment>? {
   match self {
+    :move(motion) => some([fragment.moved(motion)])
+    :fold(gauge, center) => fragment.fold(gauge, center)
+    :wrap(gauge, stride) => fragment.wrap(gauge.measure(fragment.corners), stride)
+  }
+}
+
+fn Step.apply(self, take fragment: Fragment, room: Int) -> List<Fragment> fails NoRoom {
+  claim fails == (@parts(old fragment).size > room)
+  claim if succeeds { result == @parts(old fragment) }
+
+  proof unfold @parts(fragment)
+  parts: List<Fragment> = match self {
     :move(motion) => [fragment.moved(motion)]
     :fold(gauge, center) => fragment.fold(gauge, center)
-    :wrap(gauge, stride) => fragment.wrap(gauge, stride, room)
+    :wrap(gauge, stride) => {
+      measured = gauge.measure(fragment.corners)
+
+      // This comes before any cutting, since a sliver can need more slices than would fit in
+      // memory.
+      if needs_more_strips(measured, room) { fail NoRoom {} }
+      fragment.wrap(measured, stride)
+    }
   }
+
+  if parts.size > room { fail NoRoom {} }
+  parts
 }
 
 fn Fragment.moved(self, motion: Motion) -> Fragment {
@@ -54,6 +120,8 @@ fn Fragment.moved(self, motion: Motion) -> Fragment {
 }
 
 fn Fragment.fold(take self, gauge: Gauge, center: Point) -> List<Fragment> {
+  claim result.size >= 1
+
   measured = gauge.measure(@corners)
   if measured.high.sign() <= 0 { return [self] }
   if measured.low.sign() >= 0 { return [@moved(:half_turn(center))] }
@@ -62,17 +130,28 @@ fn Fragment.fold(take self, gauge: Gauge, center: Point) -> List<Fragment> {
   [parts[0], parts[1].moved(:half_turn(center))]
 }
 
-fn Fragment.wrap(self, gauge: Gauge, stride: Point, room: Int) -> List<Fragment> fails NoRoom {
-  measured = gauge.measure(@corners)
+fn needs_more_strips(measured: Measured, strips: Int) -> Bool {
+  claim result == (strips < strip_count(measured))
+
   first = measured.low.floor()
+  level = first.add(Rational(strips))
+  proof level_is_below_top(measured, first, strips, level)
+  level.is_below(measured.high)
+}
 
-  // This comes before any cutting, since a sliver can need more slices than would fit in memory.
-  if first.add(Rational(room)).is_below(measured.high) { fail NoRoom {} }
+fn Fragment.wrap(self, take measured: Measured, stride: Point) -> List<Fragment> {
+  claim result.size == max(strip_count(old measured), 1)
 
-  var levels = List<Rational>(), level = first.add(Rational(1))
-  while level.is_below(measured.high) {
+  first = measured.low.floor()
+  var levels = List<Rational>()
+  loop {
+    invariant levels.size < max(strip_count(measured), 1)
+    decreases max(strip_count(measured), 1) - levels.size
+
+    level = first.add(Rational(levels.size + 1))
+    proof level_is_below_top(measured, first, levels.size + 1, level)
+    if not level.is_below(measured.high) { break }
     levels.push(level)
-    level = level.add(Rational(1))
   }
 
   var parts = List<Fragment>()
