@@ -1,5 +1,5 @@
 fn right_triangle(leg: Int) -> Triangle {
-  Triangle { a: Point(0, 0), b: Point(leg, 0), c: Point(0, leg) }
+  Triangle.of(Point(0, 0), Point(leg, 0), Point(0, leg)) else panic("it turns left")
 }
 
 test "the base for a large triangle and a small one is between their sizes" {

@@ -8,6 +8,10 @@ data Cell { x: Small, y: Small }
 
 fn Cell.point(self) -> Point { Point(@x, @y) }
 
+fn counterclockwise(a: Point, b: Point, c: Point) -> Triangle {
+  Triangle.of(a, b, c) else panic("it turns left")
+}
+
 fn carries(steps: [Step], before: Polygon, after: Polygon) -> Bool {
   parts = follow(Fragment.at_rest(before.corners), steps, 100_000)
   plainly_tiles(after, parts.map(part => part.corners))
@@ -27,19 +31,19 @@ test "a triangle becomes a rectangle on any base, and changes back" (
   expect up.dot(base).is_zero()
   rectangle = Polygon([place, place.add(base), place.add(base).add(up), place.add(up)])
 
-  route = Route(Triangle { a: shape.corners[0], b: shape.corners[1], c: shape.corners[2] }, base)
+  route = Route(counterclockwise(shape.corners[0], shape.corners[1], shape.corners[2]), base)
   expect carries(route.forward(place), shape, rectangle)
   expect carries(route.backward(place), rectangle, shape)
 }
 
 test "a right triangle needs only its fold to stand on one of its legs" {
-  triangle = Triangle { a: Point(0, 0), b: Point(4, 0), c: Point(0, 2) }
+  triangle = counterclockwise(Point(0, 0), Point(4, 0), Point(0, 2))
   route = Route(triangle, each(Point(4, 0), Point(-2, 0), Point(0, 2)))
   expect follow(Fragment.at_rest(triangle.corners()), route.forward(Point(0, 0)), 9).size == 2
 }
 
 test "the cuts for a tall rectangle grow only in proportion to its height" {
-  triangle = Triangle { a: Point(0, 0), b: Point(700, 300), c: Point(200, 900) }
+  triangle = counterclockwise(Point(0, 0), Point(700, 300), Point(200, 900))
   route = Route(triangle, Point(5, 0))
   expect follow(Fragment.at_rest(triangle.corners()), route.forward(Point(0, 0)), 1_000) succeeds
 }

@@ -1,11 +1,22 @@
 // Cuts a polygon into triangles.
 
+must only panic explicitly
+
+import ../geometry/plane { leftness, reordered }
 import ../geometry/point { Point, turn }
 import ../geometry/polygon { Polygon, turn_at }
 import ../geometry/rational { Rational }
 
 // The corners run counterclockwise.
-pub data Triangle { a: Point, b: Point, c: Point }
+pub type Triangle { pub readonly a: Point, pub readonly b: Point, pub readonly c: Point }
+  claim leftness(@a.spot(), @b.spot(), @c.spot()) > 0
+
+// Returns none unless the corners run counterclockwise.
+pub fn Triangle.of(a: Point, b: Point, c: Point) -> Triangle? {
+  claim (result is not none) == (leftness(a.spot(), b.spot(), c.spot()) > 0)
+
+  if turn(a, b, c) > 0 { Triangle { a, b, c } } else { none }
+}
 
 pub fn Triangle.corners(self) -> List<Point> { [@a, @b, @c] }
 
@@ -14,9 +25,18 @@ pub fn Triangle.area(self) -> Rational { @b.sub(@a).cross(@c.sub(@a)).half() }
 // A triangle, by the positions of its corners in the polygon.
 type Face = (Int, Int, Int)
 
+spec fn is_face(corners: [Point], a: Int, b: Int, c: Int) -> Bool {
+  0 <= a < corners.size
+    and 0 <= b < corners.size
+    and 0 <= c < corners.size
+    and leftness(corners[a].spot(), corners[b].spot(), corners[c].spot()) > 0
+}
+
 // Returns two triangles fewer than the polygon has corners, with the smallest angle as wide as it
 // can be. That matters because a thin triangle takes many cuts to reshape.
 pub fn triangulate(polygon: Polygon) -> List<Triangle> {
+  claim result.size > 0
+
   corners = polygon.corners
   faces = flip_diagonals(corners, clip_ears(corners))
   faces.map(((a, b, c)) => Triangle { a: corners[a], b: corners[b], c: corners[c] })
@@ -24,6 +44,10 @@ pub fn triangulate(polygon: Polygon) -> List<Triangle> {
 
 // An ear is a corner that can be cut off along the line between its neighbors.
 fn clip_ears(corners: [Point]) -> List<Face> {
+  require corners.size >= 3
+  claim result.size == corners.size - 2
+  claim every face in result { is_face(corners, face.0, face.1, face.2) }
+
   var ring = List.filled_by(corners.size, at => at), faces = List<Face>()
 
   // If any corner is in the way of a cut, then so is one at which the outline turns inward.
@@ -31,6 +55,10 @@ fn clip_ears(corners: [Point]) -> List<Face> {
 
   var at = 0
   while ring.size >= 3 {
+    invariant ring.size >= 2 and faces.size + ring.size == corners.size and 0 <= at <= corners.size
+    invariant every position in ring { 0 <= position < corners.size }
+    invariant every face in faces { is_face(corners, face.0, face.1, face.2) }
+
     at = next_ear(corners, ring, dents, at)
     faces.push(face_at(ring, at))
     ring.remove(at)
@@ -42,12 +70,16 @@ fn clip_ears(corners: [Point]) -> List<Face> {
   faces
 }
 
-fn next_ear(corners: [Point], ring: [Int], dents: [Int], start: Int) -> Int {
+fn next_ear(corners: [Point], ring: [Int], dents: [Int], start: Size) -> Int {
+  proved require every position in ring { 0 <= position < corners.size }
+  proved require every position in dents { 0 <= position < corners.size }
+  claim 0 <= result < ring.size
+  claim is_face(corners, face_at(ring, result).0, ring[result], face_at(ring, result).2)
+
   for step in 0..ring.size {
     at = (start + step) % ring.size
     (a, b, c) = face_at(ring, at)
-    triangle = Triangle { a: corners[a], b: corners[b], c: corners[c] }
-    if turn(triangle.a, triangle.b, triangle.c) <= 0 { continue }
+    triangle = Triangle.of(corners[a], corners[b], corners[c]) else continue
     if dents.all(
       dent => dent == a or dent == b or dent == c or not triangle.touches(corners[dent])
     ) {
@@ -59,6 +91,8 @@ fn next_ear(corners: [Point], ring: [Int], dents: [Int], start: Int) -> Int {
 }
 
 fn face_at(ring: [Int], at: Int) -> Face {
+  require 0 <= at < ring.size
+
   (ring[(at - 1).floor_mod(ring.size)], ring[at], ring[(at + 1) % ring.size])
 }
 
@@ -76,32 +110,65 @@ fn Triangle.touches(self, point: Point) -> Bool {
 // Flips diagonals until no triangle's circle holds a neighbor's far corner, which gives the
 // constrained Delaunay triangulation.
 fn flip_diagonals(corners: [Point], faces: [Face]) -> List<Face> {
-  // For each side of each triangle, the corner to its left.
-  var apexes = Map<(Int, Int), Int>()
-  for face in faces { add_face(edit apexes, face) }
+  proved require faces.size > 0, every face in faces { is_face(corners, face.0, face.1, face.2) }
+  claim result.size > 0, every face in result { is_face(corners, face.0, face.1, face.2) }
 
+  var apexes = Apexes()
+  for at, face in faces {
+    invariant holds_faces(apexes, corners) and (at == 0 or has_first_side(apexes))
+
+    add_face(edit apexes, face, proof_only(corners))
+  }
+
+  // A diagonal that's been flipped away never comes back, so this many flips are always enough.
+  var flips_left = i128(corners.size) * corners.size
   var suspects = apexes.keys()
-  while suspects.pop() is some((a, b)) {
+  while flips_left > 0 and suspects.pop() is some((a, b)) {
+    invariant holds_faces(apexes, corners) and has_first_side(apexes)
+    decreases (flips_left, suspects.size)
+
     left = apexes.get((a, b)) else continue
     right = apexes.get((b, a)) else continue
     triangle = Triangle { a: corners[a], b: corners[b], c: corners[left] }
     if not triangle.encircles(corners[right]) { continue }
 
+    // Only a convex pair can be flipped. One that got this far always is, but that isn't proved.
+    if turn(corners[a], corners[right], corners[left]) <= 0 { continue }
+    if turn(corners[b], corners[left], corners[right]) <= 0 { continue }
+
     _ = apexes.swap_remove((a, b))
     _ = apexes.swap_remove((b, a))
-    add_face(edit apexes, (a, right, left))
-    add_face(edit apexes, (b, left, right))
+    add_face(edit apexes, (a, right, left), proof_only(corners))
+    add_face(edit apexes, (b, left, right), proof_only(corners))
     suspects.extend([(a, right), (right, b), (b, left), (left, a)])
+    flips_left -= 1
   }
 
   apexes.filter_map(((a, b), c) => if a < b and a < c { some((a, b, c)) } else { none })
 }
 
-fn add_face(edit apexes: Map<(Int, Int), Int>, face: Face) {
+// For each side of each triangle, the corner to its left.
+type Apexes = Map<(Int, Int), Int>
+
+spec fn holds_faces(apexes: Apexes, corners: [Point]) -> Bool {
+  every side, apex in apexes { is_face(corners, side.0, side.1, apex) }
+}
+
+// True if some side starts from the earliest corner of its triangle.
+spec fn has_first_side(apexes: Apexes) -> Bool {
+  any side, apex in apexes { side.0 < side.1 and side.0 < apex }
+}
+
+fn add_face(edit apexes: Apexes, face: Face, corners: ProofOnly<[Point]>) {
+  proved require holds_faces(apexes, corners), is_face(corners, face.0, face.1, face.2)
+  claim holds_faces(apexes, corners) and has_first_side(apexes)
+
   (a, b, c) = face
+  proof reordered(corners[a].spot(), corners[b].spot(), corners[c].spot())
   apexes[(a, b)] = c
   apexes[(b, c)] = a
   apexes[(c, a)] = b
+  prove apexes.get((a, b)) == c and apexes.get((b, c)) == a and apexes.get((c, a)) == b
 }
 
 // True if the point is strictly inside the circle through the triangle's corners.

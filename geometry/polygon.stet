@@ -1,5 +1,7 @@
 // Simple polygons. Every Polygon has been checked, so the code that cuts one can rely on it.
 
+must only panic explicitly
+
 import ./outline as outlines { exact_signed_area, retraces, shoelace, winding }
 import ./plane { Spot, leftness }
 import ./point { Point, determinant, turn }
@@ -152,6 +154,8 @@ fn signed_area(corners: [Point]) -> Rational {
 
 // Returns which way the outline turns at a corner, as `turn` does.
 pub fn turn_at(corners: [Point], at: Int) -> Int {
+  require 0 <= at < corners.size
+
   turn(corners[(at - 1).floor_mod(corners.size)], corners[at], corners[(at + 1) % corners.size])
 }
 
