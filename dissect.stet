@@ -8,6 +8,8 @@
 
 pub module
 
+must only panic explicitly
+
 import ./cutting/overlay { fewest_fragments, pieces_needed }
 import ./cutting/steps { Fragment, NoRoom }
 import ./cutting/tiling { is_tiling, tiles }
@@ -80,6 +82,8 @@ pub fn cut(first: Polygon, second: Polygon, max_pieces: Size = default_max_piece
   claim if succeeds {
     every piece in result { piece.is_carried() }
   }
+
+  claim terminates
 
   (first_area, second_area) = (first.area(), second.area())
   difference = first_area.sub(second_area)

@@ -2,6 +2,7 @@
 
 import ../geometry/point { Point }
 import ../geometry/polygon { Polygon }
+import ../geometry/vectors { is_zero }
 import ./base { bases_to_try }
 import ./stack { Stack }
 import ./steps { Fragment, NoRoom }
@@ -32,7 +33,8 @@ pub fn fewest_fragments(first: Polygon, second: Polygon, room: Size) -> List<Fra
   fewest else fail NoRoom {}
 }
 
-data Plan { sources: List<Triangle>, targets: List<Triangle>, bases: List<Point> }
+type Plan { sources: List<Triangle>, targets: List<Triangle>, bases: List<Point> }
+  claim every base in @bases { not is_zero(base) }
 
 fn Plan.new(first: Polygon, second: Polygon) -> Plan {
   (sources, targets) = (triangulate(first), triangulate(second))
@@ -40,6 +42,7 @@ fn Plan.new(first: Polygon, second: Polygon) -> Plan {
 }
 
 fn Plan.cut_on(self, base: Point, room: Size) -> List<Fragment> fails NoRoom {
+  proved require not is_zero(base)
   claim fails == (@fragments_on(base).size > room)
   claim if succeeds { result == @fragments_on(base) }
 
@@ -71,6 +74,9 @@ spec fn Plan.best_of(self, count: Int) -> [Fragment] {
 
 spec fn Plan.fragments_on(self, base: Point) -> [Fragment] {
   opaque
+
+  require not is_zero(base)
+
   (source, target) = @try_stacks(base) else return []
   target.scattered(source.gathered())
 }
@@ -79,5 +85,7 @@ spec fn Plan.fragments_on(self, base: Point) -> [Fragment] {
 fn try_plan(first: Polygon, second: Polygon) -> Plan? { Plan(first, second) }
 
 fn Plan.try_stacks(self, base: Point) -> (Stack, Stack)? {
+  proved require not is_zero(base)
+
   (Stack(@sources, base), Stack(@targets, base))
 }

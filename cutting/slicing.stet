@@ -1,7 +1,9 @@
 // Slices a convex piece along parallel lines.
 
 import ../geometry/point { Point }
+import ../geometry/ratio
 import ../geometry/rational { Rational }
+import ../geometry/vectors { wedge }
 
 // Gives each point a level, as a height does. Points of one level form a line.
 pub type Gauge { direction: Point, offset: Rational }
@@ -14,7 +16,11 @@ pub fn Gauge.new(origin: Point, direction: Point) -> Gauge {
 
 // The level is 0 on the line through `origin` along `direction`, and 1 a `stride` away from it.
 pub fn Gauge.in_strides(origin: Point, direction: Point, stride: Point) -> Gauge {
-  Gauge.new(origin, direction.times(Rational(1).div(stride.cross(direction))))
+  proved require wedge(stride, direction) != 0
+
+  rise = stride.cross(direction)
+  proof vectors.cross_has_its_sign(rise, stride, direction)
+  Gauge.new(origin, direction.times(Rational(1).div(rise)))
 }
 
 pub fn Gauge.level(self, point: Point) -> Rational { point.cross(@direction).sub(@offset) }
@@ -26,7 +32,8 @@ pub type Measured { corners: List<Corner>, pub readonly low: Rational, pub reado
 
 pub fn Gauge.measure(self, piece: [Point]) -> Measured {
   corners = piece.map(point => Corner { point, level: @level(point) })
-  var low = corners[0].level, high = corners[0].level
+  first = corners.first() else panic("a piece has corners")
+  var low = first.level, high = first.level
   for corner in corners[1..] {
     if corner.level.is_below(low) { low = corner.level }
     if high.is_below(corner.level) { high = corner.level }
@@ -61,7 +68,7 @@ fn split(corners: [Corner], level: Rational) -> (List<Point>, List<Corner>) {
 
     next = (at + 1) % corners.size
     if heights[at].sign() * heights[next].sign() < 0 {
-      share = heights[at].div(heights[at].sub(heights[next]))
+      share = share_before_zero(heights[at], heights[next])
       crossing = corner.point.add(corners[next].point.sub(corner.point).times(share))
       below.push(crossing)
       above.push(Corner { point: crossing, level })
@@ -69,4 +76,16 @@ fn split(corners: [Corner], level: Rational) -> (List<Point>, List<Corner>) {
   }
 
   (below, above)
+}
+
+// How much of the way from one height to another, on the other side of zero, it takes to reach
+// zero.
+fn share_before_zero(start: Rational, end: Rational) -> Rational {
+  proved require start.top() < 0 < end.top() or end.top() < 0 < start.top()
+  claim result.top() > 0
+
+  fall = start.sub(end)
+  proof ratio.signs_agree(fall.ratio(), start.ratio().minus(end.ratio()))
+  prove fall.top().sign() == start.top().sign()
+  start.div(fall)
 }

@@ -3,6 +3,7 @@
 
 import ../geometry/point { Point }
 import ../geometry/rational { Rational }
+import ../geometry/vectors { is_zero }
 import ./route { Route, upright_side }
 import ./slicing { Gauge }
 import ./steps { Fragment, NoRoom, Step, follow, followed, too_many }
@@ -15,6 +16,8 @@ data Layer { whole: Fragment, forward: List<Step>, backward: List<Step> }
 pub type Stack { gauge: Gauge, layers: List<Layer>, tops: List<Rational> }
 
 pub fn Stack.new(triangles: [Triangle], base: Point) -> Stack {
+  proved require not is_zero(base)
+
   var layers = List<Layer>(), tops = List<Rational>(), level = Rational(0)
   for triangle in triangles {
     route = Route(triangle, base)

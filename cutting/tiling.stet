@@ -1,7 +1,5 @@
 // Checks that pieces tile a polygon. It knows nothing of how they were cut.
 
-must only panic explicitly
-
 part proofs/tiling
 
 import ../geometry/convex { covers, is_convex, is_strictly_convex, surrounds }

@@ -1,11 +1,10 @@
 // Cuts a polygon into triangles.
 
-must only panic explicitly
-
 import ../geometry/plane { leftness, reordered }
 import ../geometry/point { Point, turn }
 import ../geometry/polygon { Polygon, turn_at }
 import ../geometry/rational { Rational }
+import ../geometry/vectors
 
 // The corners run counterclockwise.
 pub type Triangle { pub readonly a: Point, pub readonly b: Point, pub readonly c: Point }
@@ -20,7 +19,15 @@ pub fn Triangle.of(a: Point, b: Point, c: Point) -> Triangle? {
 
 pub fn Triangle.corners(self) -> List<Point> { [@a, @b, @c] }
 
-pub fn Triangle.area(self) -> Rational { @b.sub(@a).cross(@c.sub(@a)).half() }
+pub fn Triangle.area(self) -> Rational {
+  claim result.top() > 0
+
+  (one, other) = (@b.sub(@a), @c.sub(@a))
+  doubled = one.cross(other)
+  proof vectors.sides_turn_alike(one, other, @a, @b, @c)
+  proof vectors.cross_has_its_sign(doubled, one, other)
+  doubled.half()
+}
 
 // A triangle, by the positions of its corners in the polygon.
 type Face = (Int, Int, Int)

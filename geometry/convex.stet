@@ -1,7 +1,5 @@
 // Convex outlines, and which spots are inside them.
 
-must only panic explicitly
-
 part proofs/convex
 
 import ./outline { winding }

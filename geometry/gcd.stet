@@ -1,8 +1,6 @@
 // The greatest common divisor, for numbers of any size. The one in `big` isn't proved, and `==` on
 // fractions is only right if this is.
 
-must only panic explicitly
-
 part proofs/gcd
 
 import big { Integer, Nat }

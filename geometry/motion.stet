@@ -1,7 +1,5 @@
 // The two ways in which a piece may move.
 
-must only panic explicitly
-
 part proofs/motion
 
 import ./point { Point }

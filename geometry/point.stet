@@ -1,7 +1,5 @@
 // Points of the plane, which also stand for vectors. The y axis points up.
 
-must only panic explicitly
-
 import big { Integer }
 import ./plane { Spot, keeps_sign, leftness, precedes, rise, run }
 import ./ratio { Ratio, equality_carries, sums_agree }
@@ -53,6 +51,12 @@ pub fn Point.times(self, factor: Rational) -> Point {
 }
 
 pub fn Point.dot(self, other: Point) -> Rational { @x.mul(other.x).add(@y.mul(other.y)) }
+
+pub fn Point.squared_length(self) -> Rational {
+  claim result.top() >= 0 and (result.top() == 0) == (@x.top() == 0 and @y.top() == 0)
+
+  @x.mul(@x).add(@y.mul(@y))
+}
 
 // The area of the parallelogram on two vectors, which is positive if `other` points to the left.
 pub fn Point.cross(self, other: Point) -> Rational {

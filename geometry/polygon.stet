@@ -1,7 +1,5 @@
 // Simple polygons. Every Polygon has been checked, so the code that cuts one can rely on it.
 
-must only panic explicitly
-
 import ./outline as outlines { exact_signed_area, retraces, shoelace, winding }
 import ./plane { Spot, leftness }
 import ./point { Point, determinant, turn }
@@ -40,6 +38,8 @@ pub fn Polygon.new(outline: [Point]) -> Polygon fails PolygonError {
   claim if fails :sides_meet(one, other) {
     any spot: Spot { one.has(spot) and other.has(spot) }
   }
+
+  claim terminates
 
   // The polygon is the shape that was given, with the same area and the same inside.
   claim if succeeds { result.exact_area().equals(given_area.abs()) }
@@ -115,6 +115,8 @@ fn without_repeats(outline: [Point]) -> List<Point> {
 
 // Reads corners with spaces between them, as in "0,0 4,0 1/2,2.5".
 pub fn Polygon.parse(text: Str) -> Polygon fails PolygonError {
+  claim terminates
+
   var outline = List<Point>()
   for word in text.words() { outline.push(Point.parse(word) else fail :not_a_point(word)) }
   Polygon.new(outline)

@@ -50,3 +50,33 @@ pub proof fn tops_add(a: Ratio, b: Ratio, a_top: Int, b_top: Int, bottom: Int) {
   claim a.plus(b).equals(Ratio { top: a_top + b_top, bottom })
   claim a.minus(b).equals(Ratio { top: a_top - b_top, bottom })
 }
+
+pub proof fn products_agree(a: Ratio, b: Ratio, same_a: Ratio, same_b: Ratio) {
+  require a.equals(same_a), b.equals(same_b)
+  claim a.times(b).equals(same_a.times(same_b))
+}
+
+pub proof fn product_distributes(a: Ratio, b: Ratio, c: Ratio, factor: Ratio) {
+  require a.bottom > 0, b.bottom > 0, c.bottom > 0, factor.bottom > 0
+
+  spec (joined, spread) =
+    (a.times(b.plus(c.times(factor))), a.times(b).plus(a.times(c).times(factor)))
+  claim joined.equals(spread)
+
+  is_widened(joined, spread, a.bottom)
+}
+
+pub proof fn differences_regroup(a: Ratio, b: Ratio, c: Ratio, d: Ratio, factor: Ratio) {
+  require a.bottom > 0, b.bottom > 0, c.bottom > 0, d.bottom > 0, factor.bottom > 0
+
+  spec spread = a.plus(b.times(factor)).minus(c.plus(d.times(factor)))
+  spec joined = a.minus(c).plus(b.minus(d).times(factor))
+  claim spread.equals(joined)
+
+  is_widened(joined, spread, factor.bottom)
+}
+
+proof fn is_widened(a: Ratio, wide: Ratio, factor: Int) {
+  require a.bottom > 0, factor > 0, wide.top == a.top * factor, wide.bottom == a.bottom * factor
+  claim a.equals(wide) and wide.equals(a)
+}

@@ -1,7 +1,5 @@
 // Exact fractions of any size.
 
-must only panic explicitly
-
 import big { Integer }
 import ./gcd { are_coprime, common_divisor, small_common_divisor }
 import ./ratio { Ratio }
@@ -104,6 +102,9 @@ fn reduced(take top: Integer, take bottom: Integer) -> Rational {
 
 pub fn Rational.add(self, other: Rational) -> Rational {
   claim result.is_exactly(@ratio().plus(other.ratio()))
+  claim if @top() >= 0 and other.top() >= 0 {
+    result.top() >= 0 and (result.top() > 0) == (@top() > 0 or other.top() > 0)
+  }
 
   top = @numerator.mul(other.denominator).add(other.numerator.mul(@denominator))
   reduced(top, @denominator.mul(other.denominator))
@@ -118,6 +119,8 @@ pub fn Rational.sub(self, other: Rational) -> Rational {
 
 pub fn Rational.mul(self, other: Rational) -> Rational {
   claim result.is_exactly(@ratio().times(other.ratio()))
+  claim (result.top() > 0) == (@top() * other.top() > 0)
+    and (result.top() < 0) == (@top() * other.top() < 0)
 
   reduced(@numerator.mul(other.numerator), @denominator.mul(other.denominator))
 }
@@ -125,6 +128,7 @@ pub fn Rational.mul(self, other: Rational) -> Rational {
 pub fn Rational.div(self, divisor: Rational) -> Rational {
   require not divisor.is_zero()
   claim result.is_exactly(@ratio().over(divisor.ratio()))
+  claim result.top().sign() == if divisor.top() > 0 { @top().sign() } else { -@top().sign() }
 
   reduced(@numerator.mul(divisor.denominator), @denominator.mul(divisor.numerator))
 }

@@ -1,7 +1,5 @@
 // Line segments, and whether two of them meet.
 
-must only panic explicitly
-
 part proofs/segment
 
 import ./plane { Spot, coincide, leftness, lies_on, precedes, rise, run }

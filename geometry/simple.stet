@@ -1,7 +1,5 @@
 // Whether an outline crosses or touches itself.
 
-must only panic explicitly
-
 part proofs/simple
 
 import ./plane { Spot, coincide, order_carries, precedes }
