@@ -84,9 +84,10 @@ fn sample_sides(triangles: [Triangle]) -> List<Point> {
 fn rightward(one: Point, other: Point) -> Point {
   claim is_zero(result) == (one == other)
 
-  proof one.x.equals_by_value(other.x)
-  proof one.y.equals_by_value(other.y)
-  if other.is_before(one) { one.sub(other) } else { other.sub(one) }
+  (start, end) = if other.is_before(one) { (other, one) } else { (one, other) }
+  vector = end.sub(start)
+  proof vectors.zero_means_equal(vector, end, start)
+  vector
 }
 
 fn assess(take base: Point, triangles: [Triangle]) -> Candidate {

@@ -91,6 +91,8 @@ fn add_to(edit balances: Map<PointOnLine, i128>, key: PointOnLine, weight: Weigh
   claim every spot: Spot {
     tally(balances, spot)
       == tally(old balances, spot) + if key.passes_below(spot) { weight } else { 0 }
+  } by {
+    cases key.passes_below(spot), (old balances).has(key)
   }
 
   balances.get_or_insert(key, 0) += weight

@@ -3,7 +3,7 @@
 
 part proofs/gcd
 
-import big { Integer, Nat }
+import big { Integer, Nat, limbs_value }
 
 // Takes a pair (x, y) to (a x + b y, c x + d y).
 pub spec data Matrix { a: Int, b: Int, c: Int, d: Int }
@@ -83,46 +83,147 @@ pub fn small_common_divisor(first: Int, second: Int) -> Int {
   x
 }
 
-// Lehmer's shortcut, which works out many of Euclid's steps from the leading bits alone. A wrong
-// guess would only cost time, since these steps keep the common divisors whatever their quotients.
-fn leap(x: Integer, y: Integer) -> (Integer, Integer)? {
-  claim if result is some((next_x, next_y)) {
-    next_x.value() >= 0
-      and next_y.value() >= 0
-      and same_divisors(x.value(), y.value(), next_x.value(), next_y.value())
+// Lehmer's shortcut, which works out many of Euclid's steps at a time from the leading bits alone.
+// A wrong guess would only cost time, since these steps keep the common divisors whatever their
+// quotients. Returns none if it can't gain anything.
+fn leap(first: Integer, second: Integer) -> (Integer, Integer)? {
+  proved require first.value() >= 0, second.value() >= 0
+  claim if result is some((x, y)) {
+    x.value() >= 0
+      and y.value() >= 0
+      and same_divisors(first.value(), second.value(), x.value(), y.value())
   }
 
-  dropped = max(max(x.magnitude.bit_length(), y.magnitude.bit_length()) - 63, 0)
-  (lead_x, lead_y) = (bits_from(x.magnitude, dropped), bits_from(y.magnitude, dropped))
-  if lead_y < trusted_size { return none }
+  size = max(first.magnitude.limbs.size, second.magnitude.limbs.size)
+  if size - min(first.magnitude.limbs.size, second.magnitude.limbs.size) > 1 { return none }
 
-  var u = lead_x, v = lead_y, a = 1, b = 0, c = 0, d = 1
-  while v >= trusted_size {
-    invariant a >= 0 and b >= 0 and c >= 0 and d >= 0 and u >= 0 and v >= 0
-    invariant Matrix { a, b, c, d }.links(lead_x, lead_y, u, v)
-    decreases v
+  var x = padded(first.magnitude, size), y = padded(second.magnitude, size)
+  proof signs_are_ignored(first.value(), second.value(), first.value(), second.value())
 
-    quotient = u / v
-    prove lead_x == (a * quotient + b) * v + a * (u % v)
-    prove lead_y == (c * quotient + d) * v + c * (u % v)
-    (u, v) = (v, u % v)
-    (a, b, c, d) = (a * quotient + b, a, c * quotient + d, c)
+  // A pass takes off about 30 bits, and the caller carries on with whatever is left.
+  for pass in 0..3 * size {
+    invariant x.size == y.size
+    invariant same_divisors(first.value(), second.value(), limbs_value(x), limbs_value(y))
+
+    if x.size < 2 { break }
+    dropped = 64 * x.size - 63 - Int((x[x.size - 1] | y[x.size - 1]).leading_zeros())
+    steps = guess_steps(bits_from(x, dropped), bits_from(y, dropped)) else {
+      if pass == 0 { return none }
+      break
+    }
+
+    spec (was_x, was_y) = (limbs_value(x), limbs_value(y))
+    if not steps.apply(edit x, edit y) { return none }
+    proof undone(steps.matrix(), was_x, was_y, limbs_value(x), limbs_value(y))
+    proof links_join(first.value(), second.value(), was_x, was_y, limbs_value(x), limbs_value(y))
+    if x[x.size - 1] == 0 and y[x.size - 1] == 0 {
+      proof big.prefix_value_step(x, x.size - 1)
+      proof big.prefix_value_step(y, x.size - 1)
+      prove x[..x.size] == x and y[..x.size] == y
+      x.truncate(x.size - 1)
+      y.truncate(x.size)
+    }
   }
 
-  (next_x, next_y) = (x.mul_int(d).sub(y.mul_int(b)), y.mul_int(a).sub(x.mul_int(c)))
-  proof undone(Matrix { a, b, c, d }, x.value(), y.value(), next_x.value(), next_y.value())
-  (next_x.magnitude.to_integer(), next_y.magnitude.to_integer())
+  (Nat.from_limbs(x).to_integer(), Nat.from_limbs(y).to_integer())
+}
+
+fn padded(number: Nat, size: Size) -> List<u64> {
+  require size >= number.limbs.size
+  claim result.size == size and limbs_value(result) == number.value()
+
+  var limbs = copy number.limbs
+  while limbs.size < size {
+    invariant limbs.size <= size and limbs_value(limbs) == number.value()
+
+    proof big.value_after_push(limbs, 0)
+    limbs.push(0)
+  }
+
+  limbs
+}
+
+// Returns 63 bits of a number, starting from this one.
+fn bits_from(limbs: [u64], lowest: Int) -> Int {
+  require lowest >= 0
+  claim result >= 0
+
+  (at, shift) = (lowest / 64, lowest % 64)
+  (low, high) = (limbs.get(at) else 0, limbs.get(at + 1) else 0)
+  Int(((low >> shift) | (high <<% 1 <<% (63 - shift))) & 0x7fff_ffff_ffff_ffff)
 }
 
 // Once a remainder is down to half of the leading bits, the bits that were dropped begin to matter.
 const trusted_size = 1 << 32
 
-// Returns 63 bits of a number, starting from this one.
-fn bits_from(number: Nat, lowest: Int) -> Int {
-  require lowest >= 0
-  claim result >= 0
+type Factor = Int where -trusted_size <= it <= trusted_size
 
-  (at, shift) = (lowest / 64, lowest % 64)
-  (low, high) = (number.limbs.get(at) else 0, number.limbs.get(at + 1) else 0)
-  Int(((low >> shift) | (high <<% 1 <<% (63 - shift))) & 0x7fff_ffff_ffff_ffff)
+// Several of Euclid's steps in one, which take (x, y) to (a x + b y, c x + d y).
+type Steps { a: Factor, b: Factor, c: Factor, d: Factor }
+  claim @a * @d - @b * @c == 1 or @a * @d - @b * @c == -1
+
+spec fn Steps.matrix(self) -> Matrix { Matrix { a: @a, b: @b, c: @c, d: @d } }
+
+// Returns none if not even one step can be trusted.
+fn guess_steps(x: Int, y: Int) -> Steps? {
+  require x >= 0, y >= 0
+  claim terminates
+
+  if y < trusted_size { return none }
+
+  var u = x, v = y, a = 1, b = 0, c = 0, d = 1, is_odd = false
+  loop {
+    invariant u >= 0 and v >= trusted_size
+    invariant 0 <= a <= trusted_size and 0 <= b <= trusted_size
+    invariant 0 <= c <= trusted_size and 0 <= d <= trusted_size
+    invariant x == a * u + b * v and y == c * u + d * v
+    invariant a * d - b * c == if is_odd { -1 } else { 1 }
+    decreases v
+
+    (quotient, remainder) = (u / v, u % v)
+    if remainder < trusted_size { break }
+
+    prove x == (a * quotient + b) * v + a * remainder
+    prove y == (c * quotient + d) * v + c * remainder
+    (u, v) = (v, remainder)
+    (a, b, c, d) = (a * quotient + b, a, c * quotient + d, c)
+    is_odd = not is_odd
+  }
+
+  if v == y { return none }
+  if is_odd { Steps { a: -d, b, c, d: -a } } else { Steps { a: d, b: -b, c: -c, d: a } }
+}
+
+// Returns false if either number would be negative or longer, which leaves both meaningless.
+fn Steps.apply(self, edit x: [u64], edit y: [u64]) -> Bool {
+  require x.size == y.size
+  spec was_x = limbs_value(old x)
+  spec was_y = limbs_value(old y)
+  claim if result {
+    limbs_value(x) == @a * was_x + @b * was_y and limbs_value(y) == @c * was_x + @d * was_y
+  }
+
+  var carry_x = 0, carry_y = 0
+  for at in 0..x.size {
+    invariant x[at..] == (old x)[at..] and y[at..] == (old y)[at..]
+    invariant is_mix(x[..at], carry_x, @a, (old x)[..at], @b, (old y)[..at])
+    invariant is_mix(y[..at], carry_y, @c, (old x)[..at], @d, (old y)[..at])
+
+    (limb_x, limb_y) = (i128(x[at]), i128(y[at]))
+    total_x = limb_x * @a + limb_y * @b + carry_x
+    total_y = limb_x * @c + limb_y * @d + carry_y
+    spec (done_x, done_y) = (x[..at], y[..at])
+    proof mix_grows(done_x, carry_x, @a, old x, @b, old y, u64.wrap(total_x), Int(total_x >> 64))
+    proof mix_grows(done_y, carry_y, @c, old x, @d, old y, u64.wrap(total_y), Int(total_y >> 64))
+    x[at] = u64.wrap(total_x)
+    y[at] = u64.wrap(total_y)
+    (carry_x, carry_y) = (Int(total_x >> 64), Int(total_y >> 64))
+    prove x[..at + 1] == done_x + [x[at]] and y[..at + 1] == done_y + [y[at]]
+  }
+
+  prove x[..x.size] == x
+    and y[..x.size] == y
+    and (old x)[..x.size] == old x
+    and (old y)[..x.size] == old y
+  carry_x == 0 and carry_y == 0
 }

@@ -14,9 +14,8 @@ test "it agrees with the library's, on long numbers that share a factor" (seed: 
 }
 
 // The proof allows a leap that gains nothing, which would leave all the work to long division.
-test "a leap takes about 30 bits off two long numbers" {
+test "a leap takes most of the bits off two long numbers" {
   (first, second) = (Integer.from_int(3).pow(400), Integer.from_int(7).pow(225))
   (x, y) = leap(first, second) else panic("they're about as long as each other")
-  expect max(x.magnitude.bit_length(), y.magnitude.bit_length())
-    <= second.magnitude.bit_length() - 25
+  expect max(x.magnitude.bit_length(), y.magnitude.bit_length()) <= 64
 }

@@ -35,6 +35,16 @@ pub proof fn cross_has_its_sign(cross: Rational, u: Point, v: Point) {
   signs_agree(cross.ratio(), determinant(u, v))
 }
 
+pub proof fn zero_means_equal(u: Point, end: Point, start: Point) {
+  require is_difference(u, end, start)
+  claim is_zero(u) == (end == start)
+
+  end.x.equals_by_value(start.x)
+  end.y.equals_by_value(start.y)
+  signs_agree(u.x.ratio(), end.x.ratio().minus(start.x.ratio()))
+  signs_agree(u.y.ratio(), end.y.ratio().minus(start.y.ratio()))
+}
+
 pub proof fn swapping_negates(u: Point, v: Point) {
   claim wedge(v, u) == -wedge(u, v)
   claim if wedge(u, v) != 0 { not is_zero(u) and not is_zero(v) }

@@ -50,21 +50,49 @@ proof fn euclid_step(first: Int, second: Int, x: Int, y: Int, quotient: Int, rem
 }
 
 proof fn undone(m: Matrix, x: Int, y: Int, u: Int, v: Int) {
-  require m.a * m.d - m.b * m.c == 1 or m.a * m.d - m.b * m.c == -1
-  require u == x * m.d - y * m.b, v == y * m.a - x * m.c
-  claim same_divisors(x, y, max(u, -u), max(v, -v))
+  require m.links(u, v, x, y)
+  claim same_divisors(x, y, u, v)
 
-  prove m.a * u + m.b * v == (m.a * m.d - m.b * m.c) * x
-  prove m.c * u + m.d * v == (m.a * m.d - m.b * m.c) * y
+  prove m.d * u - m.b * v == (m.a * m.d - m.b * m.c) * x
+  prove m.a * v - m.c * u == (m.a * m.d - m.b * m.c) * y
 
   if m.a * m.d - m.b * m.c == 1 {
-    linked_by(m, x, y, u, v)
+    linked_by(Matrix { a: m.d, b: -m.b, c: -m.c, d: m.a }, x, y, u, v)
   } else {
-    linked_by(Matrix { a: -m.a, b: -m.b, c: -m.c, d: -m.d }, x, y, u, v)
+    linked_by(Matrix { a: -m.d, b: m.b, c: m.c, d: -m.a }, x, y, u, v)
   }
+}
 
-  signs_are_ignored(u, v, max(u, -u), max(v, -v))
-  links_join(x, y, u, v, max(u, -u), max(v, -v))
+// True if these limbs, with the carry above them, are `a` times `x` plus `b` times `y`.
+spec fn is_mix(limbs: [u64], carry: Int, a: Int, x: [u64], b: Int, y: [u64]) -> Bool {
+  opaque
+  limbs_value(limbs) + big.place_value(2 * limbs.size) * carry
+    == a * limbs_value(x) + b * limbs_value(y)
+}
+
+proof fn mix_grows(
+  limbs: [u64],
+  carry: Int,
+  a: Int,
+  x: [u64],
+  b: Int,
+  y: [u64],
+  limb: u64,
+  next_carry: Int,
+) {
+  spec at = limbs.size
+
+  require at < x.size, at < y.size, is_mix(limbs, carry, a, x[..at], b, y[..at])
+  require limb + (1 << 64) * next_carry == a * x[at] + b * y[at] + carry
+
+  claim is_mix(limbs + [limb], next_carry, a, x[..at + 1], b, y[..at + 1])
+
+  big.value_after_push(limbs, limb)
+  big.prefix_value_step(x, at)
+  big.prefix_value_step(y, at)
+  big.limb_and_carry_value(at, limb, next_carry, a * x[at] + b * y[at] + carry)
+  unfold is_mix(limbs, carry, a, x[..at], b, y[..at])
+  unfold is_mix(limbs + [limb], next_carry, a, x[..at + 1], b, y[..at + 1])
 }
 
 // Dividing a pair by its greatest common divisor leaves no remainders, and nothing more in common.
