@@ -14,8 +14,6 @@ pub fn fewest_fragments(first: Polygon, second: Polygon, room: Size) -> List<Fra
   claim fails == (pieces_needed(first, second) > room)
   claim if succeeds { result == unlimited(first, second) and result.size <= room }
 
-  proof unfold pieces_needed(first, second)
-
   // Every triangle needs a piece, so there's no use in planning for more of them than that.
   if max(first.corners.size, second.corners.size) - 2 > room { fail NoRoom {} }
 
@@ -47,7 +45,6 @@ fn Plan.cut_on(self, base: Point, room: Size) -> List<Fragment> fails NoRoom {
   claim if succeeds { result == @fragments_on(base) }
 
   (source, target) = (Stack(@sources, base), Stack(@targets, base))
-  proof unfold @fragments_on(base)
   proof target.scatter_joins_nothing(source.gathered())
   target.scatter(source.gather(room), room)
 }

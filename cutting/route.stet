@@ -147,10 +147,7 @@ fn Sides.area(self) -> Rational {
 fn Sides.at_next_corner(self) -> Sides {
   claim result.along == @up
 
-  back = @along.neg()
-  proof unfold wedge(@up, back)
-  proof unfold wedge(@along, @up)
-  Sides { along: @up, up: back }
+  Sides { along: @up, up: @along.neg() }
 }
 
 // The area of the parallelogram on two vectors.
@@ -236,7 +233,6 @@ fn Fold.pivot(self) -> Point { @hinge_end.add(@tip).half() }
 fn Fold.forward(self) -> Step {
   (direction, stride) = (@hinge_end.sub(@corner), @tip.sub(@corner))
   proof vectors.sides_turn_alike(direction, stride, @corner, @hinge_end, @tip)
-  proof vectors.swapping_negates(direction, stride)
   :fold(Gauge.in_strides(@pivot(), direction, stride), @pivot())
 }
 

@@ -19,7 +19,6 @@ pub fn Gauge.in_strides(origin: Point, direction: Point, stride: Point) -> Gauge
   proved require wedge(stride, direction) != 0
 
   rise = stride.cross(direction)
-  proof vectors.cross_has_its_sign(rise, stride, direction)
   Gauge.new(origin, direction.times(Rational(1).div(rise)))
 }
 

@@ -44,12 +44,7 @@ pub fn Stack.gather(self, room: Size) -> List<Fragment> fails NoRoom {
   var gathered = List<Fragment>()
   for at, layer in @layers {
     invariant gathered == @layers[..at].flat_map(each => followed(each.whole, each.forward))
-    invariant gathered.size <= room
 
-    prove @layers[..at + 1].flat_map(each => followed(each.whole, each.forward))
-      == gathered + followed(layer.whole, layer.forward)
-    prove @layers[..at + 1].flat_map(each => followed(each.whole, each.forward)).size
-      <= @gathered().size
     gathered.append(follow(layer.whole, layer.forward, room - gathered.size))
   }
 
@@ -89,8 +84,6 @@ pub fn Stack.scatter(self, fragments: [Fragment], room: Size) -> List<Fragment> 
   for at, fragment in fragments {
     invariant scattered == @scattered(fragments[..at]) and scattered.size <= room
 
-    prove @scattered(fragments[..at + 1]) == scattered + @sent_back(fragment)
-    prove @scattered(fragments[..at + 1]).size <= @scattered(fragments).size
     scattered.append(@send_back(fragment, room - scattered.size))
   }
 
@@ -103,14 +96,11 @@ fn Stack.send_back(self, fragment: Fragment, room: Size) -> List<Fragment> fails
 
   strips = @strips(fragment)
   spec all = strips
-  proof unfold @sent_back(fragment)
-  prove @sent_back(fragment) == all.flat_map(each => @strip_sent_back(each))
   var parts = List<Fragment>()
   for at, strip in take strips {
     invariant parts == all[..at].flat_map(each => @strip_sent_back(each)) and parts.size <= room
 
     prove all[..at + 1].flat_map(each => @strip_sent_back(each)) == parts + @strip_sent_back(strip)
-    prove all[..at + 1].flat_map(each => @strip_sent_back(each)).size <= @sent_back(fragment).size
     parts.append(follow(strip.part, @layers[strip.layer].backward, room - parts.size))
   }
 
@@ -143,9 +133,5 @@ fn Stack.try_strips(self, fragment: Fragment) -> List<Strip>? { @strips(fragment
 pub proof fn Stack.scatter_joins_nothing(self, fragments: [Fragment]) {
   claim @scattered(fragments).size >= fragments.size
 
-  if fragments.last() is some(last) {
-    @scatter_joins_nothing(fragments[..fragments.size - 1])
-    unfold @sent_back(last)
-    prove @sent_back(last).size >= 1
-  }
+  if fragments.last() is some(last) { @scatter_joins_nothing(fragments[..fragments.size - 1]) }
 }

@@ -41,7 +41,6 @@ pub fn follow(take fragment: Fragment, steps: [Step], room: Int) -> List<Fragmen
   claim fails == (all.size > room)
   claim if succeeds { result == all }
 
-  proof parts_only_grow(fragment, steps, 0)
   if room < 1 { fail NoRoom {} }
   var parts: List<Fragment> = [fragment]
   for done, step in steps {
@@ -49,15 +48,11 @@ pub fn follow(take fragment: Fragment, steps: [Step], room: Int) -> List<Fragmen
 
     spec before = parts
     proof parts_only_grow(old fragment, steps, done + 1)
-    prove steps[..done + 1][..done] == steps[..done]
-    prove followed(old fragment, steps[..done + 1]) == before.flat_map(part => step.parts(part))
     var next = List<Fragment>()
     for at, part in take parts {
       invariant next == before[..at].flat_map(each => step.parts(each)) and next.size <= room
 
       prove before[..at + 1].flat_map(each => step.parts(each)) == next + step.parts(part)
-      prove before[..at + 1].flat_map(each => step.parts(each)).size
-        <= before.flat_map(each => step.parts(each)).size
       next.append(step.apply(part, room - next.size))
     }
 

@@ -62,10 +62,6 @@ fn clip_ears(corners: [Point]) -> List<Face> {
 
   var at = 0
   while ring.size >= 3 {
-    invariant ring.size >= 2 and faces.size + ring.size == corners.size and 0 <= at <= corners.size
-    invariant every position in ring { 0 <= position < corners.size }
-    invariant every face in faces { is_face(corners, face.0, face.1, face.2) }
-
     at = next_ear(corners, ring, dents, at)
     faces.push(face_at(ring, at))
     ring.remove(at)
@@ -175,7 +171,6 @@ fn add_face(edit apexes: Apexes, face: Face, corners: ProofOnly<[Point]>) {
   apexes[(a, b)] = c
   apexes[(b, c)] = a
   apexes[(c, a)] = b
-  prove apexes.get((a, b)) == c and apexes.get((b, c)) == a and apexes.get((c, a)) == b
 }
 
 // True if the point is strictly inside the circle through the triangle's corners.

@@ -53,6 +53,4 @@ pub proof fn winds_round_its_inside(piece: [Point], spot: Spot) {
   claim winding(piece, spot) == 0 or covers(piece, spot)
 
   fan_winds(piece, piece.size, spot)
-  prove piece[..piece.size] == piece
-  if surrounds(piece, spot) { prove depth(piece, piece.size - 1, spot) > 0 }
 }

@@ -30,7 +30,6 @@ pub fn common_divisor(first: Integer, second: Integer) -> Integer {
   var x = first.abs(), y = second.abs()
   proof signs_are_ignored(first.value(), second.value(), x.value(), y.value())
   loop {
-    invariant x.value() >= 0 and y.value() >= 0
     invariant same_divisors(first.value(), second.value(), x.value(), y.value())
     decreases y.value()
 
@@ -74,8 +73,6 @@ pub fn small_common_divisor(first: Int, second: Int) -> Int {
   var x = first, y = second
   proof signs_are_ignored(first, second, x, y)
   while y != 0 {
-    invariant x >= 0 and y >= 0 and same_divisors(first, second, x, y)
-
     proof euclid_step(first, second, x, y, x / y, x % y)
     (x, y) = (y, x % y)
   }
@@ -102,7 +99,6 @@ fn leap(first: Integer, second: Integer) -> (Integer, Integer)? {
 
   // A pass takes off about 30 bits, and the caller carries on with whatever is left.
   for pass in 0..3 * size {
-    invariant x.size == y.size
     invariant same_divisors(first.value(), second.value(), limbs_value(x), limbs_value(y))
 
     if x.size < 2 { break }
@@ -117,9 +113,12 @@ fn leap(first: Integer, second: Integer) -> (Integer, Integer)? {
     proof undone(steps.matrix(), was_x, was_y, limbs_value(x), limbs_value(y))
     proof links_join(first.value(), second.value(), was_x, was_y, limbs_value(x), limbs_value(y))
     if x[x.size - 1] == 0 and y[x.size - 1] == 0 {
-      proof big.prefix_value_step(x, x.size - 1)
-      proof big.prefix_value_step(y, x.size - 1)
-      prove x[..x.size] == x and y[..x.size] == y
+      // A top limb of zero adds nothing to either value.
+      proof {
+        big.prefix_value_step(x, x.size - 1)
+        big.prefix_value_step(y, x.size - 1)
+      }
+
       x.truncate(x.size - 1)
       y.truncate(x.size)
     }
@@ -134,8 +133,6 @@ fn padded(number: Nat, size: Size) -> List<u64> {
 
   var limbs = copy number.limbs
   while limbs.size < size {
-    invariant limbs.size <= size and limbs_value(limbs) == number.value()
-
     proof big.value_after_push(limbs, 0)
     limbs.push(0)
   }
@@ -173,18 +170,15 @@ fn guess_steps(x: Int, y: Int) -> Steps? {
 
   var u = x, v = y, a = 1, b = 0, c = 0, d = 1, is_odd = false
   loop {
-    invariant u >= 0 and v >= trusted_size
-    invariant 0 <= a <= trusted_size and 0 <= b <= trusted_size
-    invariant 0 <= c <= trusted_size and 0 <= d <= trusted_size
     invariant x == a * u + b * v and y == c * u + d * v
+
+    // Each step flips the determinant's sign, so the steps can always be undone.
     invariant a * d - b * c == if is_odd { -1 } else { 1 }
     decreases v
 
     (quotient, remainder) = (u / v, u % v)
     if remainder < trusted_size { break }
 
-    prove x == (a * quotient + b) * v + a * remainder
-    prove y == (c * quotient + d) * v + c * remainder
     (u, v) = (v, remainder)
     (a, b, c, d) = (a * quotient + b, a, c * quotient + d, c)
     is_odd = not is_odd
@@ -205,7 +199,6 @@ fn Steps.apply(self, edit x: [u64], edit y: [u64]) -> Bool {
 
   var carry_x = 0, carry_y = 0
   for at in 0..x.size {
-    invariant x[at..] == (old x)[at..] and y[at..] == (old y)[at..]
     invariant is_mix(x[..at], carry_x, @a, (old x)[..at], @b, (old y)[..at])
     invariant is_mix(y[..at], carry_y, @c, (old x)[..at], @d, (old y)[..at])
 
@@ -218,7 +211,6 @@ fn Steps.apply(self, edit x: [u64], edit y: [u64]) -> Bool {
     x[at] = u64.wrap(total_x)
     y[at] = u64.wrap(total_y)
     (carry_x, carry_y) = (Int(total_x >> 64), Int(total_y >> 64))
-    prove x[..at + 1] == done_x + [x[at]] and y[..at + 1] == done_y + [y[at]]
   }
 
   prove x[..x.size] == x

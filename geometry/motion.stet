@@ -58,6 +58,7 @@ fn opposite(number: Rational, center: Rational) -> Rational {
 // Returns the motion that undoes this one.
 pub fn Motion.inverse(self) -> Motion {
   claim every point: Point { result.apply(@apply(point)) == point } by {
+    // Each case has its own lemma, which holds for one coordinate at a time.
     cases self
     if self is :shift(offset) {
       shift_is_undone(point.x, offset.x)
@@ -79,6 +80,7 @@ pub fn Motion.inverse(self) -> Motion {
 // Returns the one motion that has the effect of this one followed by `next`.
 pub fn Motion.then(self, next: Motion) -> Motion {
   claim every point: Point { result.apply(point) == next.apply(@apply(point)) } by {
+    // Each pair of cases has its own lemma.
     cases self, next
     if self is :shift(a) and next is :shift(b) {
       shift_then_shift(point.x, a.x, b.x)

@@ -57,26 +57,26 @@ pub fn Polygon.new(outline: [Point]) -> Polygon fails PolygonError {
   if area.is_zero() { panic("a simple outline has area") }
   spec direction = area.sign()
   proof {
-    outlines.retracing_keeps_area(corners, outline, 1)
     ratio.signs_agree(area.ratio(), exact_signed_area(corners))
     ratio.signs_agree(exact_signed_area(corners), given_area)
     outlines.reversal_retraces(corners)
-    outlines.retracing_carries(corners.reversed(), corners, outline, -1)
   }
 
   if area.sign() < 0 { corners.reverse() }
-  prove retraces(corners, outline, direction)
   turning = without_straight_corners(corners)
   ordered = from_leftmost(turning)
+
+  // Each change retraced the outline, so its area and its winding are kept, but for their signs.
   proof {
     outlines.retracing_carries(turning, corners, outline, direction)
     outlines.retracing_carries(ordered, turning, outline, direction)
-    outlines.retracing_keeps_area(ordered, outline, direction)
-    ratio.signs_agree(exact_signed_area(ordered), given_area.abs())
-    outlines.area_needs_three_corners(ordered)
     prove every spot: Spot { winding(ordered, spot) == direction * winding(outline, spot) } by {
       outlines.retracing_keeps_winding(ordered, outline, direction, spot)
     }
+
+    outlines.retracing_keeps_area(ordered, outline, direction)
+    ratio.signs_agree(exact_signed_area(ordered), given_area.abs())
+    outlines.area_needs_three_corners(ordered)
   }
 
   Polygon { corners: ordered }
@@ -100,12 +100,7 @@ fn without_repeats(outline: [Point]) -> List<Point> {
   proof outlines.dedup_retraces(outline)
   if corners.size > 1 and corners[0] == corners[corners.size - 1] {
     spec (front, last) = (corners[..corners.size - 1], corners[corners.size - 1])
-    proof {
-      plane.reordered(front[front.size - 1].spot(), last.spot(), last.spot())
-      outlines.shortcut_retraces(front, last, [])
-      prove front + [last] == corners
-      outlines.retracing_carries(front, corners, outline, 1)
-    }
+    proof { outlines.shortcut_retraces(front, last, []) }
 
     _ = corners.pop()
   }
@@ -140,7 +135,6 @@ fn signed_area(corners: [Point]) -> Rational {
 
     next = corners[(at + 1) % corners.size]
     term = corner.cross(next)
-    spec sum = doubled.ratio().plus(term.ratio())
     proof sums_agree(
       doubled.ratio(),
       term.ratio(),
@@ -148,7 +142,6 @@ fn signed_area(corners: [Point]) -> Rational {
       determinant(corner, next),
     )
     doubled = doubled.add(term)
-    proof equality_carries(doubled.ratio(), sum, shoelace(corners, at + 1))
   }
 
   doubled.half()
@@ -167,18 +160,15 @@ fn without_straight_corners(corners: [Point]) -> List<Point> {
   claim retraces(result, corners, 1)
 
   var kept = List<Point>()
-  proof outlines.retraces_itself(corners)
   for at, corner in corners {
     invariant retraces(kept + corners[at..], corners, 1)
 
     previous = kept.last() else corners[corners.size - 1]
     next = corners.get(at + 1) else kept.first() else corner
-    prove kept + corners[at..] == kept + [corner] + corners[at + 1..]
     if turn(previous, corner, next) != 0 {
       kept.push(corner)
     } else {
       proof outlines.shortcut_retraces(kept, corner, corners[at + 1..])
-      proof outlines.retracing_carries(kept + corners[at + 1..], kept + corners[at..], corners, 1)
     }
   }
 
@@ -194,6 +184,5 @@ fn from_leftmost(corners: [Point]) -> List<Point> {
   }
 
   proof outlines.rotation_retraces(corners[..leftmost], corners[leftmost..])
-  prove corners[..leftmost] + corners[leftmost..] == corners
   corners[leftmost..] + corners[..leftmost]
 }

@@ -18,9 +18,6 @@ pub spec fn fits(number: Rational, scale: Int) -> Bool {
 pub proof fn counted(number: Rational, scale: Int, count: Int) {
   require scale > 0, count * number.bottom() == number.top() * scale
   claim fits(number, scale) and units(number, scale) == count
-
-  unfold units(number, scale)
-  unfold fits(number, scale)
 }
 
 pub proof fn multiple_fits(number: Rational, factor: Int, scale: Int) {
@@ -34,8 +31,6 @@ pub proof fn equal_units(a: Rational, b: Rational, scale: Int) {
   require fits(a, scale), fits(b, scale), units(a, scale) == units(b, scale)
   claim a == b
 
-  unfold fits(a, scale)
-  unfold fits(b, scale)
   shared = Ratio { top: units(a, scale), bottom: scale }
   equality_carries(a.ratio(), shared, b.ratio())
   a.equals_by_value(b)
@@ -45,11 +40,8 @@ pub proof fn sum_units(a: Rational, b: Rational, scale: Int) {
   require fits(a, scale), fits(b, scale)
   claim fits(a.add(b), scale) and units(a.add(b), scale) == units(a, scale) + units(b, scale)
 
-  unfold fits(a, scale)
-  unfold fits(b, scale)
   total = Ratio { top: units(a, scale) + units(b, scale), bottom: scale }
   prove a.ratio().plus(b.ratio()).equals(total)
-  equality_carries(a.add(b).ratio(), a.ratio().plus(b.ratio()), total)
   counted(a.add(b), scale, total.top)
 }
 
@@ -57,8 +49,6 @@ pub proof fn difference_units(a: Rational, b: Rational, scale: Int) {
   require fits(a, scale), fits(b, scale)
   claim fits(a.sub(b), scale) and units(a.sub(b), scale) == units(a, scale) - units(b, scale)
 
-  unfold fits(a, scale)
-  unfold fits(b, scale)
   total = Ratio { top: units(a, scale) - units(b, scale), bottom: scale }
   prove a.ratio().minus(b.ratio()).equals(total)
   equality_carries(a.sub(b).ratio(), a.ratio().minus(b.ratio()), total)
@@ -87,7 +77,4 @@ pub proof fn product_units(a: Rational, b: Rational, scale: Int) {
   claim a.ratio()
     .times(b.ratio())
     .equals(Ratio { top: units(a, scale) * units(b, scale), bottom: scale * scale })
-
-  unfold fits(a, scale)
-  unfold fits(b, scale)
 }

@@ -38,6 +38,7 @@ pub fn find_clash(corners: [Point]) -> (Segment, Segment)? {
   spans = outline.map(side => side.rightward())
   order = sorted_by_start(spans, 0, spans.size)
   for rank, first in order {
+    // The sides that the sweep has passed clash with none that come later.
     invariant every r in 0..rank {
       every s in r + 1..order.size { not clash(corners, order[r], order[s]) }
     }
@@ -60,7 +61,6 @@ pub fn find_clash(corners: [Point]) -> (Segment, Segment)? {
       }
 
       if sides_clash(outline, first, second, proof_only(corners)) {
-        proof unfold clash(corners, first, second)
         return (outline[first], outline[second])
       }
     }
@@ -88,9 +88,7 @@ fn sorted_by_start(spans: [Segment], low: Int, high: Int) -> List<Int> {
   var merged = List<Int>(), i = 0, j = 0
   while i < left.size or j < right.size {
     invariant 0 <= i <= left.size and 0 <= j <= right.size
-    invariant every at in merged { low <= at < high }
     invariant (every k in 0..i { merged.has(left[k]) }) and every k in 0..j { merged.has(right[k]) }
-    invariant is_in_order(spans, merged)
     invariant every at in merged {
       every k in i..left.size { comes_first(spans, at, left[k]) }
     }
@@ -137,7 +135,6 @@ fn sides_clash(outline: [Segment], i: Int, j: Int, corners: ProofOnly<[Point]>) 
   proved require every at, side in outline { side == side_at(corners, at) }
   claim result == clash(corners, i, j)
 
-  proof unfold clash(corners, i, j)
   if j == (i + 1) % outline.size { return outline[i].is_doubled_by(outline[j]) }
   if i == (j + 1) % outline.size { return outline[j].is_doubled_by(outline[i]) }
   outline[i].meets(outline[j])

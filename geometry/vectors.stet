@@ -60,8 +60,6 @@ proof fn crosses_agree(u: Point, v: Point, ux: Ratio, uy: Ratio, vx: Ratio, vy: 
   claim determinant(u, v).equals(exact_cross(ux, uy, vx, vy))
   claim wedge(u, v).sign() == exact_cross(ux, uy, vx, vy).top.sign()
 
-  products_agree(u.x.ratio(), v.y.ratio(), ux, vy)
-  products_agree(u.y.ratio(), v.x.ratio(), uy, vx)
   sums_agree(
     u.x.ratio().times(v.y.ratio()),
     u.y.ratio().times(v.x.ratio()),
@@ -69,7 +67,6 @@ proof fn crosses_agree(u: Point, v: Point, ux: Ratio, uy: Ratio, vx: Ratio, vy: 
     uy.times(vx),
   )
   signs_agree(determinant(u, v), exact_cross(ux, uy, vx, vy))
-  unfold wedge(u, v)
 }
 
 proof fn cross_of_gaps(a: Point, b: Point, c: Point, ux: Ratio, uy: Ratio, vx: Ratio, vy: Ratio) {
@@ -85,8 +82,6 @@ proof fn cross_of_gaps(a: Point, b: Point, c: Point, ux: Ratio, uy: Ratio, vx: R
   claim exact_cross(ux, uy, vx, vy).top.sign() == leftness(a.spot(), b.spot(), c.spot()).sign()
 
   (forward, backward) = (b.y.bottom() * c.x.bottom(), b.x.bottom() * c.y.bottom())
-  prove leftness(a.spot(), b.spot(), c.spot())
-    == bx.top * cy.top * forward - by.top * cx.top * backward
   factor_out(
     ux.times(vy),
     uy.times(vx),
@@ -101,8 +96,6 @@ proof fn factor_out(p: Ratio, q: Ratio, of_q: Int, of_p: Int, shared: Int, rest:
   require shared > 0, p.bottom == of_p * shared, q.bottom == of_q * shared
   require rest == p.top * of_q - q.top * of_p
   claim p.minus(q).top.sign() == rest.sign()
-
-  keeps_sign(rest, shared, p.minus(q).top)
 }
 
 // Two sides from one corner of a triangle turn as the triangle does.
@@ -264,9 +257,6 @@ pub proof fn one_side_climbs(base: Point, along: Point, up: Point) {
   claim wedge(base, along) != 0 or wedge(base, up) != 0
 
   (b, u, v) = (base.spot(), along.spot(), up.spot())
-  unfold wedge(base, along)
-  unfold wedge(base, up)
-  unfold wedge(along, up)
   prove wedge(along, up) * b.x == wedge(base, up) * u.x - wedge(base, along) * v.x
   prove wedge(along, up) * b.y == wedge(base, up) * u.y - wedge(base, along) * v.y
   prove b.x != 0 or b.y != 0

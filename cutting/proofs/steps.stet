@@ -11,10 +11,7 @@ proof fn parts_only_grow(fragment: Fragment, steps: [Step], done: Int) {
   if done < steps.size {
     front = steps[..steps.size - 1]
     parts_only_grow(fragment, front, done)
-    prove front[..done] == steps[..done]
     step_joins_nothing(steps[steps.size - 1], followed(fragment, front))
-  } else {
-    prove steps[..done] == steps
   }
 }
 
@@ -40,7 +37,6 @@ proof fn level_is_below_top(measured: Measured, first: Rational, strips: Int, le
   claim (level.top() * high.bottom() < high.top() * level.bottom())
     == (strips < strip_count(measured))
 
-  unfold strip_count(measured)
   prove first.top() == low.top().floor_div(low.bottom())
   plane.keeps_sign(
     high.top() - (first.top() + strips) * high.bottom(),

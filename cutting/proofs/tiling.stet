@@ -38,10 +38,6 @@ proof fn ends_give_crossing(start: Point, end: Point, slope: Rational?, spot: Sp
 
   (a, b) = (start.spot(), end.spot())
   plane.runs_join(a, spot, b)
-  plane.swapped(a, spot)
-  unfold crossing(a, b, spot)
-  unfold PointOnLine { point: start, slope }.passes_below(spot)
-  unfold PointOnLine { point: end, slope }.passes_below(spot)
   if slope is some(steepness) { heights_agree(a, b, steepness, spot) }
 }
 
@@ -52,7 +48,6 @@ proof fn heights_agree(a: Spot, b: Spot, slope: Rational, spot: Spot) {
     leftness(a, b, spot) > 0 and run(a, b) > 0 or leftness(a, b, spot) < 0 and run(a, b) < 0
   claim (height(a, slope, spot) > 0) == is_above and (height(b, slope, spot) > 0) == is_above
 
-  prove leftness(a, b, spot) * a.scale == run(a, b) * rise(a, spot) - rise(a, b) * run(a, spot)
   prove leftness(a, b, spot) * b.scale == run(a, b) * rise(b, spot) - rise(a, b) * run(b, spot)
   keeps_sign(leftness(a, b, spot), a.scale * slope.bottom(), run(a, b) * height(a, slope, spot))
   keeps_sign(leftness(a, b, spot), b.scale * slope.bottom(), run(a, b) * height(b, slope, spot))
@@ -74,7 +69,6 @@ proof fn slope_is_exact(start: Point, end: Point, direction: Point, slope: Ratio
     direction.y.ratio().over(direction.x.ratio()),
     upward.over(across),
   )
-  prove run(start.spot(), end.spot()) == upward.over(across).bottom
   prove rise(start.spot(), end.spot()) == upward.over(across).top
 }
 
@@ -93,9 +87,6 @@ proof fn one_more_crossing(corners: [Point], at: Int, spot: Spot) {
   spec end = corners[if at + 1 < corners.size { at + 1 } else { 0 }]
   claim crossings_up_to(corners, at + 1, spot)
     == crossings_up_to(corners, at, spot) + crossing(corners[at].spot(), end.spot(), spot)
-
-  unfold Measure.crossings(spot).of_side(corners[at], end)
-  if at + 1 < corners.size { prove corners[..at + 2][..at + 1] == corners[..at + 1] }
 }
 
 proof fn windings_make_a_tiling(polygon: Polygon, pieces: [List<Point>]) {
@@ -112,8 +103,6 @@ proof fn windings_make_a_tiling(polygon: Polygon, pieces: [List<Point>]) {
   } by {
     windings_count_pieces(pieces, spot)
   }
-
-  unfold is_tiling(polygon, pieces)
 }
 
 proof fn windings_count_pieces(pieces: [List<Point>], spot: Spot) {

@@ -27,12 +27,10 @@ proof fn triangle_winds(a: Spot, b: Spot, c: Spot, spot: Spot) {
     count > 0
   }
 
-  reordered(a, b, c)
   winds_from_corner(a, b, c, spot)
   winds_from_corner(b, c, a, spot)
   winds_from_corner(c, a, b, spot)
   crossings_of(a, b, spot)
-  crossings_of(b, c, spot)
   crossings_of(c, a, spot)
   if leans_left(a, b, spot) and leftness(b, c, spot) > 0 and leans_left(c, a, spot) {
     has_corners_on_both_hands(a, b, c, spot)
@@ -53,7 +51,6 @@ proof fn crossings_of(a: Spot, b: Spot, spot: Spot) {
   claim if run(spot, b) <= 0 < run(spot, a) { run(a, b) < 0 }
 
   runs_join(a, spot, b)
-  swapped(a, spot)
 }
 
 // Where the upright line through the spot has `a` alone on one side, it meets the two sides from
@@ -72,7 +69,6 @@ proof fn winds_from_corner(a: Spot, b: Spot, c: Spot, spot: Spot) {
   prove across * run(spot, a) + back * run(spot, b) + out * run(spot, c) == 0
   prove across * a.scale + back * b.scale + out * c.scale == leftness(a, b, c) * spot.scale
   runs_join(a, spot, b)
-  runs_join(a, spot, c)
   swapped(a, spot)
 }
 
@@ -84,18 +80,11 @@ proof fn has_corners_on_both_hands(a: Spot, b: Spot, c: Spot, spot: Spot) {
 
   (out, across, back) = (leftness(a, b, spot), leftness(b, c, spot), leftness(c, a, spot))
   prove across * run(spot, a) + back * run(spot, b) + out * run(spot, c) == 0
-  keeps_sign(run(spot, a), across, across * run(spot, a))
   if run(spot, a) <= 0 and run(spot, b) <= 0 and run(spot, c) <= 0 {
-    prove back * run(spot, b) <= 0 and out * run(spot, c) <= 0
-    prove run(spot, a) == 0 and (back == 0 or run(spot, b) == 0) and (out == 0 or run(spot, c) == 0)
-    swapped(a, spot)
     swapped(a, c)
     runs_join(a, spot, b)
     runs_join(a, spot, c)
     prove leftness(a, b, c) * a.scale == run(a, b) * plane.rise(a, c) - plane.rise(a, b) * run(a, c)
-    keeps_sign(leftness(a, b, c), a.scale, leftness(a, b, c) * a.scale)
-    prove out * a.scale == run(a, b) * plane.rise(a, spot) - plane.rise(a, b) * run(a, spot)
-    prove back * a.scale == run(a, spot) * plane.rise(a, c) - plane.rise(a, spot) * run(a, c)
   }
 }
 
@@ -118,7 +107,6 @@ proof fn covers_its_corner(piece: [Point], at: Int, corner: Int) {
 
   next = if at + 1 < piece.size { at + 1 } else { 0 }
   reordered(piece[at].spot(), piece[next].spot(), piece[corner].spot())
-  reordered(piece[at].spot(), piece[corner].spot(), piece[next].spot())
 }
 
 proof fn fan_grows(piece: [Point], count: Int, spot: Spot) {
@@ -128,11 +116,8 @@ proof fn fan_grows(piece: [Point], count: Int, spot: Spot) {
       + triangle_winding(piece[0].spot(), piece[count - 2].spot(), piece[count - 1].spot(), spot)
 
   (measure, a, b, c) = (Measure.crossings(spot), piece[0], piece[count - 2], piece[count - 1])
-  prove piece[..count][..count - 1] == piece[..count - 1]
   outline.side_turns_back(measure, a, b)
-  unfold measure.of_side(a, b)
   unfold measure.of_side(b, c)
-  unfold measure.of_side(c, a)
 }
 
 proof fn fan_winds(piece: [Point], count: Int, spot: Spot) {
@@ -147,7 +132,6 @@ proof fn fan_winds(piece: [Point], count: Int, spot: Spot) {
   (a, b, c) = (piece[0].spot(), piece[count - 2].spot(), piece[count - 1].spot())
   if surrounds(piece, spot) { prove depth(piece, count - 2, spot) > 0 }
   if count == 2 {
-    outline.side_turns_back(Measure.crossings(spot), piece[0], piece[1])
     reordered(a, c, spot)
     return
   }
@@ -155,8 +139,6 @@ proof fn fan_winds(piece: [Point], count: Int, spot: Spot) {
   fan_winds(piece, count - 1, spot)
   fan_grows(piece, count, spot)
   triangle_winds(a, b, c, spot)
-  reordered(a, b, spot)
-  swapped(a, b)
   prove leftness(a, b, c) * a.scale == run(a, b) * plane.rise(a, c) - plane.rise(a, b) * run(a, c)
   prove not plane.coincide(a, b)
   if triangle_winding(a, b, c, spot) != 0 {

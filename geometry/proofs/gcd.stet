@@ -5,8 +5,6 @@ part of gcd
 proof fn linked_by(matrix: Matrix, first: Int, second: Int, x: Int, y: Int) {
   require matrix.links(first, second, x, y)
   claim same_divisors(first, second, x, y)
-
-  unfold same_divisors(first, second, x, y)
 }
 
 pub proof fn signs_are_ignored(first: Int, second: Int, x: Int, y: Int) {
@@ -21,8 +19,6 @@ pub proof fn links_join(first: Int, second: Int, x: Int, y: Int, u: Int, v: Int)
   require same_divisors(first, second, x, y), same_divisors(x, y, u, v)
   claim same_divisors(first, second, u, v)
 
-  unfold same_divisors(first, second, x, y)
-  unfold same_divisors(x, y, u, v)
   prove every m: Matrix {
     every n: Matrix {
       if m.links(first, second, x, y) and n.links(x, y, u, v) { same_divisors(first, second, u, v) }
@@ -35,6 +31,7 @@ pub proof fn links_join(first: Int, second: Int, x: Int, y: Int, u: Int, v: Int)
       d: m.c * n.b + m.d * n.d,
     }
 
+    // Determinants multiply, so the product can be undone too.
     prove product.a * product.d - product.b * product.c
       == (m.a * m.d - m.b * m.c) * (n.a * n.d - n.b * n.c)
     linked_by(product, first, second, u, v)
@@ -89,10 +86,6 @@ proof fn mix_grows(
 
   big.value_after_push(limbs, limb)
   big.prefix_value_step(x, at)
-  big.prefix_value_step(y, at)
-  big.limb_and_carry_value(at, limb, next_carry, a * x[at] + b * y[at] + carry)
-  unfold is_mix(limbs, carry, a, x[..at], b, y[..at])
-  unfold is_mix(limbs + [limb], next_carry, a, x[..at + 1], b, y[..at + 1])
 }
 
 // Dividing a pair by its greatest common divisor leaves no remainders, and nothing more in common.
@@ -115,15 +108,6 @@ pub proof fn divides_out(
   if same_divisors(first, second, -divisor, 0) {
     links_join(first, second, -divisor, 0, divisor, 0)
   }
-
-  unfold same_divisors(first, second, divisor, 0)
-  prove every m: Matrix {
-    if m.links(first, second, divisor, 0) { x_rest == 0 and y_rest == 0 and are_coprime(x, y) }
-  } by {
-    small_multiple_is_zero(m.a - x, divisor)
-    small_multiple_is_zero(m.c - y, divisor)
-    linked_by(m, x, y, 1, 0)
-  }
 }
 
 proof fn small_multiple_is_zero(factor: Int, divisor: Int) {
@@ -144,11 +128,9 @@ proof fn lowest_bottom_is_least(p: Int, q: Int, r: Int, s: Int) {
   require are_coprime(p, q), q > 0, s > 0, p * s == r * q
   claim q <= s
 
-  unfold same_divisors(p, q, 1, 0)
   prove every m: Matrix {
     if m.links(p, q, 1, 0) { q <= s }
   } by {
-    prove (p * m.d - m.b * q) * s == q * (r * m.d - m.b * s)
     if s < q { small_multiple_is_zero(r * m.d - m.b * s, q) }
   }
 }
@@ -156,8 +138,6 @@ proof fn lowest_bottom_is_least(p: Int, q: Int, r: Int, s: Int) {
 pub proof fn is_not_zero(first: Int, second: Int, divisor: Int) {
   require same_divisors(first, second, divisor, 0), second != 0
   claim divisor != 0
-
-  unfold same_divisors(first, second, divisor, 0)
 }
 
 pub proof fn sign_keeps_coprime(first: Int, second: Int) {

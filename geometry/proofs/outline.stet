@@ -10,8 +10,6 @@ pub proof fn side_turns_back(measure: Measure, a: Point, b: Point) {
   claim measure.of_side(b, a) == -measure.of_side(a, b)
 
   if measure is :crossings(spot) { crossing_turns_back(a.spot(), b.spot(), spot) }
-  unfold measure.of_side(a, b)
-  unfold measure.of_side(b, a)
 }
 
 proof fn straight_sides_join(measure: Measure, a: Point, b: Point, c: Point) {
@@ -22,8 +20,6 @@ proof fn straight_sides_join(measure: Measure, a: Point, b: Point, c: Point) {
   if measure is :crossings(spot) { crossings_add_up(a.spot(), b.spot(), c.spot(), spot) }
   if measure is :sweep(scale) {
     spot_in_units(a, scale)
-    spot_in_units(b, scale)
-    spot_in_units(c, scale)
     plane.rescaled(
       a.spot(),
       b.spot(),
@@ -32,7 +28,6 @@ proof fn straight_sides_join(measure: Measure, a: Point, b: Point, c: Point) {
       in_units(b, scale),
       in_units(c, scale),
     )
-    unfold leftness(in_units(a, scale), in_units(b, scale), in_units(c, scale))
     keeps_sign(
       measure.of_side(a, b) + measure.of_side(b, c) + measure.of_side(c, a),
       scale,
@@ -51,7 +46,6 @@ proof fn spot_in_units(point: Point, scale: Int) {
 
   unfold Measure.sweep(scale).suits(point)
   unfold fits(point.x, scale)
-  unfold fits(point.y, scale)
 }
 
 pub proof fn paths_join(measure: Measure, front: [Point], back: [Point]) {
@@ -59,18 +53,13 @@ pub proof fn paths_join(measure: Measure, front: [Point], back: [Point]) {
   claim measure.along(front + back)
     == measure.along(front) + measure.of_side(front[front.size - 1], back[0]) + measure.along(back)
 
-  prove (front + back)[..front.size + back.size - 1] == front + back[..back.size - 1]
-
   if back.size > 1 { paths_join(measure, front, back[..back.size - 1]) }
 }
 
 proof fn start_is_ignored(measure: Measure, front: [Point], back: [Point]) {
   claim measure.around(back + front) == measure.around(front + back)
 
-  if front.size > 0 and back.size > 0 {
-    paths_join(measure, front, back)
-    paths_join(measure, back, front)
-  }
+  if front.size > 0 and back.size > 0 { paths_join(measure, front, back) }
 }
 
 proof fn path_turns_back(measure: Measure, path: [Point]) {
@@ -79,7 +68,6 @@ proof fn path_turns_back(measure: Measure, path: [Point]) {
   if path.size >= 2 {
     (front, last) = (path[..path.size - 1], path[path.size - 1])
     path_turns_back(measure, front)
-    prove path.reversed() == [last] + front.reversed()
     paths_join(measure, [last], front.reversed())
     side_turns_back(measure, path[path.size - 2], last)
   }
@@ -92,24 +80,14 @@ proof fn repeats_add_nothing(measure: Measure, path: [Point]) {
   if path.size >= 2 {
     (front, last) = (path[..path.size - 1], path[path.size - 1])
     repeats_add_nothing(measure, front)
-    unfold path.deduped()
     side_turns_back(measure, last, last)
-    paths_join(measure, front.deduped(), [last])
   }
 }
-
-pub proof fn retraces_itself(corners: [Point]) { claim retraces(corners, corners, 1) }
 
 pub proof fn retracing_carries(last: [Point], middle: [Point], first: [Point], sign: Int) {
   require retraces(last, middle, 1) and retraces(middle, first, sign)
     or retraces(last, middle, sign) and retraces(middle, first, 1)
   claim retraces(last, first, sign)
-
-  unfold retraces(last, first, sign)
-  unfold retraces(last, middle, 1)
-  unfold retraces(last, middle, sign)
-  unfold retraces(middle, first, 1)
-  unfold retraces(middle, first, sign)
 }
 
 pub proof fn rotation_retraces(front: [Point], back: [Point]) {
@@ -118,8 +96,6 @@ pub proof fn rotation_retraces(front: [Point], back: [Point]) {
   prove every measure: Measure { measure.around(back + front) == measure.around(front + back) } by {
     start_is_ignored(measure, front, back)
   }
-
-  unfold retraces(back + front, front + back, 1)
 }
 
 pub proof fn reversal_retraces(corners: [Point]) {
@@ -133,8 +109,6 @@ pub proof fn reversal_retraces(corners: [Point]) {
       side_turns_back(measure, corners[0], corners[corners.size - 1])
     }
   }
-
-  unfold retraces(corners.reversed(), corners, -1)
 }
 
 pub proof fn dedup_retraces(corners: [Point]) {
@@ -143,8 +117,6 @@ pub proof fn dedup_retraces(corners: [Point]) {
   prove every measure: Measure { measure.around(corners.deduped()) == measure.around(corners) } by {
     repeats_add_nothing(measure, corners)
   }
-
-  unfold retraces(corners.deduped(), corners, 1)
 }
 
 // A corner that's in line with its neighbors can go, which covers one that repeats a neighbor.
@@ -181,10 +153,6 @@ pub proof fn shortcut_retraces(front: [Point], corner: Point, back: [Point]) {
 pub proof fn retracing_keeps_winding(after: [Point], before: [Point], sign: Int, spot: Spot) {
   require retraces(after, before, sign)
   claim winding(after, spot) == sign * winding(before, spot)
-
-  prove every corner in before { Measure.crossings(spot).suits(corner) }
-
-  unfold retraces(after, before, sign)
 }
 
 pub proof fn retracing_keeps_area(after: [Point], before: [Point], sign: Int) {
@@ -197,9 +165,7 @@ pub proof fn retracing_keeps_area(after: [Point], before: [Point], sign: Int) {
   scale = common_scale(before)
   common_scale_suits(before, 1)
   unfold retraces(after, before, sign)
-  prove every corner in after { Measure.sweep(scale).suits(corner) }
   sweep_is_area(before, scale)
-  sweep_is_area(after, scale)
   swept = Ratio { top: Measure.sweep(scale).around(after), bottom: 2 * scale * scale }
   equality_carries(exact_signed_area(after), swept, Ratio {
     top: sign * exact_signed_area(before).top,
@@ -221,10 +187,8 @@ proof fn common_scale_suits(corners: [Point], factor: Int) {
   if corners.last() is some(last) {
     (front, scale) = (corners[..corners.size - 1], factor * common_scale(corners))
     common_scale_suits(front, factor * last.x.bottom() * last.y.bottom())
-    prove scale == factor * last.x.bottom() * last.y.bottom() * common_scale(front)
     multiple_fits(last.x, factor * common_scale(front) * last.y.bottom(), scale)
     multiple_fits(last.y, factor * common_scale(front) * last.x.bottom(), scale)
-    unfold Measure.sweep(scale).suits(last)
   }
 }
 
@@ -233,11 +197,7 @@ proof fn sweep_is_area(corners: [Point], scale: Int) {
   claim exact_signed_area(corners)
     .equals(Ratio { top: Measure.sweep(scale).around(corners), bottom: 2 * scale * scale })
 
-  if corners.size > 0 {
-    sweep_is_shoelace(corners, scale, corners.size)
-    prove (corners + [corners[0]])[..corners.size + 1] == corners + [corners[0]]
-    paths_join(Measure.sweep(scale), corners, [corners[0]])
-  }
+  if corners.size > 0 { sweep_is_shoelace(corners, scale, corners.size) }
 }
 
 proof fn sweep_is_shoelace(corners: [Point], scale: Int, terms: Int) {
@@ -252,10 +212,6 @@ proof fn sweep_is_shoelace(corners: [Point], scale: Int, terms: Int) {
     (measure, a, b) = (Measure.sweep(scale), corners[terms - 1], corners[terms % corners.size])
     sweep_is_shoelace(corners, scale, terms - 1)
     sweep_is_determinant(a, b, scale)
-    prove closed[terms - 1] == a and closed[terms] == b
-    prove closed[..terms + 1][..terms] == closed[..terms]
-    prove measure.along(closed[..terms + 1])
-      == measure.along(closed[..terms]) + measure.of_side(a, b)
     ratio.tops_add(
       shoelace(corners, terms - 1),
       determinant(a, b),
@@ -276,13 +232,6 @@ proof fn sweep_is_determinant(a: Point, b: Point, scale: Int) {
   unfold Measure.sweep(scale).of_side(a, b)
   product_units(a.x, b.y, scale)
   product_units(a.y, b.x, scale)
-  ratio.tops_add(
-    a.x.ratio().times(b.y.ratio()),
-    a.y.ratio().times(b.x.ratio()),
-    units(a.x, scale) * units(b.y, scale),
-    units(a.y, scale) * units(b.x, scale),
-    scale * scale,
-  )
 }
 
 pub proof fn area_needs_three_corners(corners: [Point]) {

@@ -20,23 +20,15 @@ pub proof fn reordered(a: Spot, b: Spot, c: Spot) {
 
 pub proof fn crossing_turns_back(a: Spot, b: Spot, spot: Spot) {
   claim crossing(b, a, spot) == -crossing(a, b, spot)
-
-  reordered(a, b, spot)
-  unfold crossing(a, b, spot)
-  unfold crossing(b, a, spot)
 }
 
 pub proof fn crossings_add_up(a: Spot, b: Spot, c: Spot, spot: Spot) {
   require leftness(a, b, c) == 0
   claim crossing(a, b, spot) + crossing(b, c, spot) + crossing(c, a, spot) == 0
 
-  reordered(a, b, c)
   corner_alone(a, b, c, spot)
   corner_alone(b, c, a, spot)
   corner_alone(c, a, b, spot)
-  unfold crossing(a, b, spot)
-  unfold crossing(b, c, spot)
-  unfold crossing(c, a, spot)
 }
 
 // Where the upright line through a spot has `a` alone on one side, it meets the two sides from `a`.
@@ -50,7 +42,6 @@ proof fn corner_alone(a: Spot, b: Spot, c: Spot, spot: Spot) {
   prove back * run(a, b) + out * run(a, c) == whole * run(a, spot)
   runs_join(a, spot, b)
   runs_join(a, spot, c)
-  swapped(a, spot)
 }
 
 pub proof fn runs_join(a: Spot, b: Spot, c: Spot) {
@@ -72,9 +63,6 @@ pub proof fn rewritten(a: Spot, b: Spot, c: Spot, same_c: Spot) {
 
   prove leftness(a, b, same_c) * c.scale - leftness(a, b, c) * same_c.scale
     == run(a, b) * rise(c, same_c) - rise(a, b) * run(c, same_c)
-
-  keeps_sign(leftness(a, b, c), same_c.scale, leftness(a, b, c) * same_c.scale)
-  keeps_sign(leftness(a, b, same_c), c.scale, leftness(a, b, c) * same_c.scale)
 }
 
 pub proof fn rescaled(a: Spot, b: Spot, c: Spot, same_a: Spot, same_b: Spot, same_c: Spot) {
@@ -82,11 +70,8 @@ pub proof fn rescaled(a: Spot, b: Spot, c: Spot, same_a: Spot, same_b: Spot, sam
   claim leftness(a, b, c).sign() == leftness(same_a, same_b, same_c).sign()
 
   rewritten(a, b, c, same_c)
-  reordered(a, b, same_c)
   rewritten(same_c, a, b, same_b)
-  reordered(same_c, a, same_b)
   rewritten(same_b, same_c, a, same_a)
-  reordered(same_b, same_c, same_a)
 }
 
 pub proof fn rises_join(a: Spot, b: Spot, c: Spot) {
@@ -104,9 +89,6 @@ pub proof fn order_carries(a: Spot, b: Spot, c: Spot) {
     precedes(a, c)
   }
 
-  swapped(a, b)
-  swapped(b, c)
-  swapped(a, c)
   runs_join(a, b, c)
   rises_join(a, b, c)
   rises_join(c, b, a)

@@ -34,12 +34,6 @@ pub proof fn lies_in_order(a: Spot, b: Spot, spot: Spot) {
 
   seen_from(spot, a, b)
   swapped(spot, a)
-  swapped(spot, b)
-  unfold lies_on(a, b, spot)
-  product_sign(run(spot, a), run(spot, b))
-  product_sign(rise(spot, a), rise(spot, b))
-  product_sign(run(spot, a), rise(spot, b))
-  product_sign(rise(spot, a), run(spot, b))
 }
 
 proof fn product_sign(x: Int, y: Int) {
@@ -56,9 +50,6 @@ proof fn shared_spot_passes(a: Spot, b: Spot, c: Spot, d: Spot, spot: Spot) {
   order_carries(far, spot, near)
   (high, low) = (if rise(a, spot) > 0 { b } else { a }, if rise(spot, c) > 0 { d } else { c })
   rises_join(low, spot, high)
-  swapped(low, spot)
-  swapped(spot, high)
-  swapped(low, high)
   line_is_reached(a, b, c, d, spot)
 }
 
@@ -72,12 +63,7 @@ proof fn line_is_reached(a: Spot, b: Spot, c: Spot, d: Spot, spot: Spot) {
     == run(c, d) * leftness(a, b, spot) + run(b, a) * leftness(c, d, spot)
   prove rise(spot, a) * at_b - rise(spot, b) * at_a
     == rise(c, d) * leftness(a, b, spot) + rise(b, a) * leftness(c, d, spot)
-  product_sign(run(spot, a), run(spot, b))
   product_sign(run(spot, a), at_b)
-  product_sign(run(spot, b), at_a)
-  product_sign(rise(spot, a), rise(spot, b))
-  product_sign(rise(spot, a), at_b)
-  product_sign(rise(spot, b), at_a)
   if coincide(spot, a) { plane.rewritten(c, d, spot, a) }
 }
 
@@ -87,17 +73,8 @@ proof fn blend_lies_on(a: Spot, b: Spot, of_a: Int, of_b: Int, spot: Spot) {
   require spot.scale == of_a * a.scale + of_b * b.scale
   claim lies_on(a, b, spot)
 
-  prove leftness(a, b, spot) == 0
   prove run(spot, a) == -of_b * run(a, b) and run(spot, b) == of_a * run(a, b)
   prove rise(spot, a) == -of_b * rise(a, b) and rise(spot, b) == of_a * rise(a, b)
-
-  product_sign(of_a, run(a, b))
-  product_sign(of_b, run(a, b))
-  product_sign(run(spot, a), run(spot, b))
-  product_sign(of_a, rise(a, b))
-  product_sign(of_b, rise(a, b))
-  product_sign(rise(spot, a), rise(spot, b))
-  unfold lies_on(a, b, spot)
 }
 
 // Each segment's ends, weighted by how far the opposite end is from the other line, give one spot.
@@ -107,9 +84,12 @@ proof fn shared_spot_exists(a: Spot, b: Spot, c: Spot, d: Spot) {
 
   (at_a, at_b, at_c, at_d) =
     (leftness(c, d, a), leftness(c, d, b), leftness(a, b, c), leftness(a, b, d))
+
+  // The two weighted sums are the same spot, which is where the lines cross.
   prove at_b * a.x - at_a * b.x == at_c * d.x - at_d * c.x
-  prove at_b * a.y - at_a * b.y == at_c * d.y - at_d * c.y
-  prove at_b * a.scale - at_a * b.scale == at_c * d.scale - at_d * c.scale
+    and at_b * a.y - at_a * b.y == at_c * d.y - at_d * c.y
+    and at_b * a.scale - at_a * b.scale == at_c * d.scale - at_d * c.scale
+
   keeps_sign(at_a, b.scale, at_a * b.scale)
   keeps_sign(at_b, a.scale, at_b * a.scale)
   keeps_sign(at_c, d.scale, at_c * d.scale)
@@ -138,16 +118,10 @@ proof fn shared_spot_exists(a: Spot, b: Spot, c: Spot, d: Spot) {
     return
   }
 
-  prove at_a == 0 and at_b == 0 and at_c == 0 and at_d == 0
   an_end_is_shared(a, b, c, d)
 }
 
-proof fn ends_lie_on(a: Spot, b: Spot) {
-  claim lies_on(a, b, a) and lies_on(a, b, b)
-
-  blend_lies_on(a, b, 1, 0, a)
-  blend_lies_on(a, b, 0, 1, b)
-}
+proof fn ends_lie_on(a: Spot, b: Spot) { claim lies_on(a, b, a) and lies_on(a, b, b) }
 
 proof fn an_end_is_shared(a: Spot, b: Spot, c: Spot, d: Spot) {
   require leftness(c, d, a) == 0,
@@ -162,9 +136,6 @@ proof fn an_end_is_shared(a: Spot, b: Spot, c: Spot, d: Spot) {
   lies_in_order(c, d, a)
   lies_in_order(c, d, b)
   lies_in_order(a, b, c)
-  swapped(a, c)
-  swapped(b, c)
-  prove lies_on(c, d, a) or lies_on(c, d, b) or lies_on(a, b, c)
 }
 
 proof fn meeting_is_decided(one: Segment, other: Segment) {
@@ -176,7 +147,6 @@ proof fn meeting_is_decided(one: Segment, other: Segment) {
     if one.has(spot) and other.has(spot) { may_meet(a, b, c, d) and may_meet(c, d, a, b) }
   } by {
     shared_spot_passes(a, b, c, d, spot)
-    shared_spot_passes(c, d, a, b, spot)
   }
 
   if may_meet(a, b, c, d) and may_meet(c, d, a, b) { shared_spot_exists(a, b, c, d) }
@@ -205,14 +175,8 @@ proof fn doubling_is_decided(a: Spot, b: Spot, c: Spot) {
 
   if doubles {
     ends_lie_on(a, b)
-    ends_lie_on(b, c)
-    reordered(a, b, c)
     lies_in_order(b, c, a)
     lies_in_order(a, b, c)
-    swapped(a, b)
-    swapped(b, c)
-    swapped(a, c)
-    prove lies_on(b, c, a) and not coincide(a, b) or lies_on(a, b, c) and not coincide(c, b)
   }
 }
 

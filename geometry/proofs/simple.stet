@@ -28,8 +28,6 @@ proof fn apart_in_order(corners: [Point], i: Int, j: Int, first: Segment, second
     stays_in_span(second, other, spot)
     order_carries(first.end.spot(), spot, second.start.spot())
   }
-
-  unfold clash(corners, i, j)
 }
 
 proof fn stays_in_span(span: Segment, side: Segment, spot: Spot) {
@@ -39,7 +37,6 @@ proof fn stays_in_span(span: Segment, side: Segment, spot: Spot) {
   claim if side.has(spot) { not precedes(spot, low) and not precedes(high, spot) }
 
   segment.lies_in_order(side.start.spot(), side.end.spot(), spot)
-  order_carries(high, low, low)
   order_carries(spot, low, high)
   order_carries(low, high, spot)
 }
@@ -52,11 +49,4 @@ proof fn all_pairs_are_seen(corners: [Point], order: [Int]) {
   }
 
   claim is_simple_outline(corners)
-
-  prove every i in 0..corners.size {
-    every j in 0..corners.size { clash(corners, i, j) == clash(corners, j, i) }
-  } by {
-    unfold clash(corners, i, j)
-    unfold clash(corners, j, i)
-  }
 }
