@@ -123,3 +123,16 @@ test "the failure for the limit names it" {
   message = "{cut(square, square, max_pieces: 3).size}" catch e { "{e}" }
   expect message == "the dissection has more pieces than max_pieces, which is 3"
 }
+
+test "a piece that doesn't move has a shift by nothing" {
+  square = Polygon.parse("0,0 1,0 1,1 0,1")
+  for piece in cut(square, square) { expect piece.motion == :shift(Point(0, 0)) }
+}
+
+test "the README's example prints what it says" {
+  pieces = cut(Polygon.parse("0,0 4,0 1,2"), Polygon.parse("5,0 7,0 7,2 5,2"))
+  expect pieces.size == 7
+  expect "{pieces[0].source}: {pieces[0].motion}"
+    == "[(2, 0), (4, 0), (5/2, 1), (2, 1)]: shift by (3, 0)"
+  expect piece_count(cross, "0,0 2,1 1,3 -1,2") == 38
+}

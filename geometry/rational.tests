@@ -51,3 +51,15 @@ test "a number of 6,000 digits isn't rounded" {
   expect huge.to_float() is none
   expect Rational.parse("{tiny}") == tiny
 }
+
+test "a decimal or a fraction is read exactly" (
+  is_negative: Bool,
+  whole: u32,
+  places: u16,
+  bottom: Denominator,
+) {
+  (minus, sign) = if is_negative { ("-", -1) } else { ("", 1) }
+  expect Rational.parse("{minus}{whole}.{Int(places).zero_pad(7)}")
+    == Rational(sign * (Int(whole) * 10_000_000 + places), 10_000_000)
+  expect Rational.parse("{minus}{whole}/{bottom}") == Rational(sign * whole, bottom)
+}
