@@ -40,15 +40,31 @@ Both shapes are triangulated. Each triangle becomes a parallelogram when its tip
 It doesn't find the fewest pieces. The cross above takes 38, where a clever hand needs 4, and a very thin or very small part takes many more. With short numbers, 8,000 pieces take about a second. Corners with many different denominators make the numbers long, and the work slower.
 
 ## What's proved
-- `cut` refuses two shapes for their area exactly when their areas differ, and reports the exact areas and difference. An area here is the shoelace formula over a polygon's `corners`.
-- It never returns more than `max_pieces` pieces.
-- Adding, subtracting, multiplying, dividing and comparing fractions never rounds.
-- `Motion.apply` does exactly the shift or the half turn that it names.
+These hold for every call that doesn't panic or run out of memory. The panics are listed in the next section.
+
+- **Outlines.** `Polygon(points)` accepts an outline exactly when it's simple: apart from a corner that's repeated at once, it has three corners or more, and no two sides share a point other than the corner between two neighbors. Two sides that a refusal names do share a point.
+- **The polygon is the shape that you gave.** Its area is the size of what the shoelace formula gives for your outline, and it winds round each point as often as your outline does, taken counterclockwise.
+- **Unequal areas.** `cut` refuses two shapes for their area exactly when their areas differ, and reports the exact areas and difference.
+- **The limit.** `cut` never returns more than `max_pieces` pieces, and the limit never changes them. It fails for the limit exactly when the same cutting with no limit would give more pieces than that, or a shape has more than `max_pieces` + 2 corners. A cutting that couldn't finish counts as too many. Nothing is proved about how many pieces a shape takes.
+- **Fractions.** Adding, subtracting, multiplying, dividing and comparing never rounds. Every fraction is in lowest terms, so `==` on fractions and points compares their values.
+- **Motions.** `apply` does exactly the shift or the half turn that it names. For every point, `then` has the effect of one motion followed by the other, and `inverse` brings it back.
+- **It ends.** `cut`, `Polygon(points)` and `Polygon.parse` never loop forever. No index in the package is ever out of range, and it never divides by zero, unless you ask `Rational` to.
+
+`stet add` still counts 3 loops and 1 guard, since it doesn't run these proofs. The loops are proved to end, and the guard is on a 128-bit count of the pieces' sides.
 
 ## What's checked on every call
-Before it returns, `cut` checks that every piece is convex and has area, that the pieces tile both shapes, and that each motion carries its piece across. It's proved that no answer skips this check. A bug in the cutting would panic, and wouldn't return wrong pieces. The check itself is tested, on wrong answers and against a plain model.
+The cutting itself isn't proved right. Before it returns, `cut` checks its answer, and panics if that's wrong. It's proved that no answer skips the check, and that one which passes is like this:
+
+- Each piece is convex, runs counterclockwise and has area, in both of its places.
+- Its motion carries each corner of `source` exactly to that corner of `target`.
+- In each shape, every point that the outline winds round is in a piece or on its edge, so there's no gap. No point is inside more pieces than the times that the outline winds round it, so nothing overlaps or sticks out.
+
+That last step rests on a textbook fact that isn't proved here: a simple outline winds once round each point inside it, and not at all round the others. "Every point" means every point with rational coordinates.
+
+Four other calls of `panic` check facts of geometry that aren't proved: that a simple outline has area, that it has an ear to cut off, that a piece has corners, and that a piece on its way lies in the rectangle. Given the first, it's proved that every `Polygon` has a positive area and three corners or more.
 
 ## What's only tested
-- That shapes of equal area do get a dissection, unless it has too many pieces. Random shapes are checked against a slow model of tiling.
-- That the limit is exact: a call fails for it only if the same call with a higher limit would return more pieces than that.
-- Reading numbers and outlines, keeping fractions in lowest terms, telling whether an outline is simple, and putting its `corners` in order.
+- That none of those five panics happens, so that shapes of equal area do get a dissection, unless it has too many pieces. A slow, plain model in test/model.stet judges the answers for random shapes, including slanted ones with negative and fractional corners, and for three cuts of up to 8,000 pieces.
+- That the pieces are as few as this page says.
+- Reading numbers and outlines from text, and printing them.
+- That a polygon's `corners` have no straight ones and start from the leftmost, so that one shape is one value.
