@@ -55,6 +55,9 @@ fn clip_ears(corners: [Point]) -> List<Face> {
   claim result.size == corners.size - 2
   claim every face in result { is_face(corners, face.0, face.1, face.2) }
 
+  // However the outline winds, twice the corners take only four times the tests.
+  claim Triangle.touches.calls.size <= 3 * corners.size * corners.size
+
   var ring = List.filled_by(corners.size, at => at), faces = List<Face>()
 
   // If any corner is in the way of a cut, then so is one at which the outline turns inward.
