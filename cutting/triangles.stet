@@ -63,11 +63,29 @@ fn clip_ears(corners: [Point]) -> List<Face> {
   // If any corner is in the way of a cut, then so is one at which the outline turns inward.
   dents = ring.filter(at => turn_at(corners, at) < 0)
 
+  // The ear at each place in the ring. Only a corner that gets a new neighbor is looked at again,
+  // since a winding band has few ears, and a search for one passes most of the ring.
+  var ears = List<Face?>()
+  for at in 0..ring.size {
+    invariant ears.size == at and are_faces(corners, ears)
+    invariant Triangle.touches.calls.size <= at * corners.size
+
+    ears.push(ear_at(corners, ring, dents, at))
+  }
+
   var at = 0
   while ring.size >= 3 {
-    at = next_ear(corners, ring, dents, at)
-    faces.push(face_at(ring, at))
+    invariant ears.size == ring.size and are_faces(corners, ears)
+    invariant Triangle.touches.calls.size <= (corners.size + 2 * faces.size) * corners.size
+
+    at = next_ear(ears, at)
+    faces.push(ears[at] else never)
     ring.remove(at)
+    ears.remove(at)
+
+    (before, after) = ((at - 1).floor_mod(ring.size), at % ring.size)
+    ears[before] = ear_at(corners, ring, dents, before)
+    ears[after] = ear_at(corners, ring, dents, after)
 
     // Passing over the next corner avoids a fan of thin triangles.
     at += 1
@@ -76,21 +94,37 @@ fn clip_ears(corners: [Point]) -> List<Face> {
   faces
 }
 
-fn next_ear(corners: [Point], ring: [Int], dents: [Int], start: Size) -> Int {
+spec fn are_faces(corners: [Point], ears: [Face?]) -> Bool {
+  every ear in ears {
+    if ear is some(face) { is_face(corners, face.0, face.1, face.2) }
+  }
+}
+
+// Returns none if the corner at this place in the ring isn't an ear.
+fn ear_at(corners: [Point], ring: [Int], dents: [Int], at: Int) -> Face? {
+  proved require 0 <= at < ring.size
   proved require every position in ring { 0 <= position < corners.size }
   proved require every position in dents { 0 <= position < corners.size }
-  claim 0 <= result < ring.size
-  claim is_face(corners, face_at(ring, result).0, ring[result], face_at(ring, result).2)
+  claim if result is some(face) { is_face(corners, face.0, face.1, face.2) }
+  claim Triangle.touches.calls.size <= dents.size
 
-  for step in 0..ring.size {
-    at = (start + step) % ring.size
-    (a, b, c) = face_at(ring, at)
-    triangle = Triangle.of(corners[a], corners[b], corners[c]) else continue
-    if dents.all(
-      dent => dent == a or dent == b or dent == c or not triangle.touches(corners[dent])
-    ) {
-      return at
-    }
+  (a, b, c) = face_at(ring, at)
+  triangle = try Triangle.of(corners[a], corners[b], corners[c])
+  for tried, dent in dents {
+    invariant Triangle.touches.calls.size <= tried
+
+    if dent != a and dent != b and dent != c and triangle.touches(corners[dent]) { return none }
+  }
+
+  (a, b, c)
+}
+
+fn next_ear(ears: [Face?], start: Size) -> Int {
+  claim 0 <= result < ears.size and ears[result] is not none
+
+  for step in 0..ears.size {
+    at = (start + step) % ears.size
+    if ears[at] is not none { return at }
   }
 
   panic("every simple polygon has an ear")
