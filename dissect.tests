@@ -91,6 +91,14 @@ test "a difference too small for a float is still refused, whatever the limit" {
     == "the areas are 1 and 200000000000000000001/200000000000000000000, which differ by 1/200000000000000000000"
 }
 
+test "a difference of 1,200 digits is told in full" {
+  zeros = "0".repeat(1_200)
+  (square, taller) =
+    (Polygon.parse("0,0 1,0 1,1 0,1"), Polygon.parse("0,0 1,0 1,1.{zeros}1 0,1.{zeros}1"))
+  message = "{cut(square, taller).size}" catch e { "{e}" }
+  expect message == "the areas are 1 and 1{zeros}1/10{zeros}, which differ by 1/10{zeros}"
+}
+
 test "the limit is exact, and doesn't change the pieces" (first_seed: u32, second_seed: u32) {
   first = random_polygon(first_seed)
   second = with_area(random_polygon(second_seed), first.area())
