@@ -99,6 +99,32 @@ test "a difference of 1,200 digits is told in full" {
   expect message == "the areas are 1 and 1{zeros}1/10{zeros}, which differ by 1/10{zeros}"
 }
 
+type DigitCount = Int where 1 <= it <= 1_500
+
+fn random_digits(edit rng: random.Rng, count: DigitCount) -> Text {
+  List.filled_by(count, _ => "{1 + rng.below(9)}").join("")
+}
+
+test "every refusal gives its numbers exactly, however long they are" (
+  top: DigitCount,
+  bottom: DigitCount,
+  seed: u32,
+) {
+  var rng = random.new(seed)
+  text = "{random_digits(edit rng, top)}/{random_digits(edit rng, bottom)}"
+  size = Rational.parse(text) else panic("it's a fraction")
+
+  (small, large) = (Polygon.parse("0,0 2,0 0,{size}"), Polygon.parse("0,0 3,0 3,{size} 0,{size}"))
+  unequal = "{cut(small, large).size}" catch e { "{e}" }
+  expect unequal
+    == "the areas are {size} and {size.mul(Rational(3))}, which differ by {size.add(size)}"
+
+  (a, b) = (size.neg(), size)
+  crossed = "{Polygon.parse("{a},{a} {b},{b} {b},{a} {a},{b}").area()}" catch e { "{e}" }
+  expect crossed
+    == "the polygon isn't simple: its side from ({a}, {a}) to ({b}, {b}) meets its side from ({b}, {a}) to ({a}, {b})"
+}
+
 test "the limit is exact, and doesn't change the pieces" (first_seed: u32, second_seed: u32) {
   first = random_polygon(first_seed)
   second = with_area(random_polygon(second_seed), first.area())
