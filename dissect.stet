@@ -16,7 +16,7 @@ import ./cutting/tiling { is_tiling, tiles }
 import ./geometry/motion
 import ./geometry/point
 import ./geometry/polygon
-import ./geometry/rational
+import ./geometry/rational { in_full }
 import ./geometry/segment
 import ./geometry/ratio { equality_carries, sums_agree }
 import ./geometry/plane
@@ -50,7 +50,8 @@ pub data TooManyPieces { max_pieces: Size }
 
 UnequalAreas is Shown {
   fn text(self) -> LogLine {
-    "the areas are {@first} and {@second}, which differ by {@difference.abs()}"
+    (first, second, difference) = (in_full(@first), in_full(@second), in_full(@difference.abs()))
+    "the areas are {first} and {second}, which differ by {difference}"
   }
 }
 

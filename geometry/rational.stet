@@ -26,6 +26,25 @@ pub Rational is Shown {
   }
 }
 
+// Writes a number for a message. A LogLine would take its text for outside data, which it quotes
+// and cuts short if it's long, so this puts it in a digit at a time.
+pub fn in_full(number: Rational) -> LogLine {
+  top = digits(number.numerator)
+  fraction: LogLine = if number.denominator.to_int() == 1 {
+    top
+  } else {
+    "{top}/{digits(number.denominator)}"
+  }
+
+  if number.sign() < 0 { "-{fraction}" } else { fraction }
+}
+
+fn digits(number: Integer) -> LogLine {
+  var line: LogLine = ""
+  for byte in number.magnitude.decimal().bytes { line = "{line}{Int(byte) - '0'}" }
+  line
+}
+
 pub spec fn Rational.top(self) -> Int { @numerator.value() }
 pub spec fn Rational.bottom(self) -> Int { @denominator.value() }
 pub spec fn Rational.ratio(self) -> Ratio { Ratio { top: @top(), bottom: @bottom() } }

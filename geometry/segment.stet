@@ -4,11 +4,14 @@ part proofs/segment
 
 import ./plane { Spot, coincide, leftness, lies_on, precedes, rise, run }
 import ./point { Point, turn }
+import ./rational { in_full }
 
 pub data Segment { start: Point, end: Point }
 
 pub Segment is Shown {
-  fn text(self) -> LogLine { "from ({@start.x}, {@start.y}) to ({@end.x}, {@end.y})" }
+  fn text(self) -> LogLine {
+    "from ({in_full(@start.x)}, {in_full(@start.y)}) to ({in_full(@end.x)}, {in_full(@end.y)})"
+  }
 }
 
 // Returns the sides of a closed outline, the last of which leads back to the first corner.
