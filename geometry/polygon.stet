@@ -6,7 +6,7 @@ import ./point { Point, determinant, turn }
 import ./ratio { Ratio, equality_carries, sums_agree }
 import ./rational { Rational }
 import ./segment { Segment }
-import ./simple { find_clash, is_simple_outline }
+import ./simple { are_clashing_sides, find_clash, is_simple_outline }
 
 // The corners run counterclockwise from the leftmost, and none is repeated or lies straight between
 // its neighbors. So one shape is one value, however its outline was written.
@@ -36,7 +36,8 @@ pub fn Polygon.new(outline: [Point]) -> Polygon fails PolygonError {
   claim succeeds == is_simple_outline(unrepeated(outline))
   claim (fails :too_few_corners) == (unrepeated(outline).size < 3)
   claim if fails :sides_meet(one, other) {
-    any spot: Spot { one.has(spot) and other.has(spot) }
+    are_clashing_sides(unrepeated(outline), one, other)
+      and any spot: Spot { one.has(spot) and other.has(spot) }
   }
 
   claim terminates

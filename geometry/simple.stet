@@ -26,12 +26,24 @@ pub spec fn clash(corners: [Point], i: Int, j: Int) -> Bool {
   }
 }
 
+// True if these are two different sides of the outline, and they clash.
+pub spec fn are_clashing_sides(corners: [Point], one: Segment, other: Segment) -> Bool {
+  any i in 0..corners.size {
+    any j in 0..corners.size {
+      i != j
+        and one == side_at(corners, i)
+        and other == side_at(corners, j)
+        and clash(corners, i, j)
+    }
+  }
+}
+
 // Sweeps from left to right, so that a side is only compared with those that start before it ends.
 pub fn find_clash(corners: [Point]) -> (Segment, Segment)? {
   proved require corners.size >= 3
   claim (result is none) == is_simple_outline(corners)
   claim if result is some((one, other)) {
-    any spot: Spot { one.has(spot) and other.has(spot) }
+    are_clashing_sides(corners, one, other) and any spot: Spot { one.has(spot) and other.has(spot) }
   }
 
   outline = sides(corners)
