@@ -37,12 +37,14 @@ It lists the pieces, or with `--svg` draws both shapes. This cuts a cross into a
 ## How it cuts
 Both shapes are triangulated. Each triangle becomes a parallelogram when its tip is turned over, and up to three rounds of cutting and sliding make that a layer of one rectangle. The second shape's cuts are then laid over the first's.
 
-It doesn't find the fewest pieces. The cross above takes 38, where a clever hand needs 4, and a very thin or very small part takes many more. With short numbers, 8,000 pieces take about a second. Corners with many different denominators make the numbers long, and the work slower.
+It doesn't find the fewest pieces. The cross above takes 38, where a clever hand needs 4, and a very thin or very small part takes many more.
+
+With short numbers, 8,000 pieces take one to ten seconds. Shapes with few corners are at the slow end, since they're cut in up to 25 ways to find the best. Long decimals, or many different denominators, make the work several times slower. The limit is on pieces and not on time: an outline of 10,000 corners can take a minute or two, even to be refused.
 
 ## What's proved
 These hold for every call that doesn't panic or run out of memory. The panics are listed in the next section.
 
-- **Outlines.** `Polygon(points)` accepts an outline exactly when it's simple: apart from a corner that's repeated at once, it has three corners or more, and no two sides share a point other than the corner between two neighbors. Two sides that a refusal names do share a point.
+- **Outlines.** `Polygon(points)` accepts an outline exactly when it's simple: apart from a corner that's repeated at once, it has three corners or more, and no two sides share a point other than the corner between two neighbors. When a refusal names two sides, they are two sides of your outline that break this rule.
 - **The polygon is the shape that you gave.** Its area is the size of what the shoelace formula gives for your outline, and it winds round each point as often as your outline does, taken counterclockwise.
 - **Unequal areas.** `cut` refuses two shapes for their area exactly when their areas differ, and reports the exact areas and difference.
 - **The limit.** `cut` never returns more than `max_pieces` pieces, and the limit never changes them. It fails for the limit exactly when the same cutting with no limit would give more pieces than that, or a shape has more than `max_pieces` + 2 corners. A cutting that couldn't finish counts as too many. Nothing is proved about how many pieces a shape takes.
@@ -66,5 +68,6 @@ Four other calls of `panic` check facts of geometry that aren't proved: that a s
 ## What's only tested
 - That none of those five panics happens, so that shapes of equal area do get a dissection, unless it has too many pieces. A slow, plain model in test/model.stet judges the answers for random shapes, including slanted ones with negative and fractional corners, and for three cuts of up to 8,000 pieces.
 - That the pieces are as few as this page says.
+- That a long outline is cut in seconds, which is tested on a zigzag of 6,000 corners. The other times on this page were measured by hand.
 - Reading numbers and outlines from text, and printing them.
 - That a polygon's `corners` have no straight ones and start from the leftmost, so that one shape is one value.
