@@ -52,7 +52,6 @@ pub fn follow(take fragment: Fragment, steps: [Step], room: Int) -> List<Fragmen
     for at, part in take parts {
       invariant next == before[..at].flat_map(each => step.parts(each)) and next.size <= room
 
-      prove before[..at + 1].flat_map(each => step.parts(each)) == next + step.parts(part)
       next.append(step.apply(part, room - next.size))
     }
 

@@ -110,9 +110,7 @@ fn ear_at(corners: [Point], ring: [Int], dents: [Int], at: Int) -> Face? {
 
   (a, b, c) = face_at(ring, at)
   triangle = try Triangle.of(corners[a], corners[b], corners[c])
-  for tried, dent in dents {
-    invariant Triangle.touches.calls.size <= tried
-
+  for dent in dents {
     if dent != a and dent != b and dent != c and triangle.touches(corners[dent]) { return none }
   }
 

@@ -30,6 +30,7 @@ pub fn common_divisor(first: Integer, second: Integer) -> Integer {
   var x = first.abs(), y = second.abs()
   proof signs_are_ignored(first.value(), second.value(), x.value(), y.value())
   loop {
+    // The pair shrinks, and keeps its common divisors.
     invariant same_divisors(first.value(), second.value(), x.value(), y.value())
     decreases y.value()
 
@@ -99,6 +100,7 @@ fn leap(first: Integer, second: Integer) -> (Integer, Integer)? {
 
   // A pass takes off about 30 bits, and the caller carries on with whatever is left.
   for pass in 0..3 * size {
+    // Each pass keeps the common divisors, however good its guess was.
     invariant same_divisors(first.value(), second.value(), limbs_value(x), limbs_value(y))
 
     if x.size < 2 { break }

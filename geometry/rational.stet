@@ -90,7 +90,6 @@ fn reduced(take top: Integer, take bottom: Integer) -> Rational {
     factor = small_common_divisor(p.abs(), q)
     proof gcd.signs_are_ignored(p, q, p.abs(), q)
     proof gcd.links_join(p, q, p.abs(), q, factor, 0)
-    proof gcd.is_not_zero(p, q, factor)
     if factor == 1 { return Rational { numerator: top, denominator: bottom } }
 
     proof gcd.divides_out(p, q, factor, p / factor, q / factor, p % factor, q % factor)
@@ -101,7 +100,6 @@ fn reduced(take top: Integer, take bottom: Integer) -> Rational {
   }
 
   greatest = common_divisor(top, bottom)
-  proof gcd.is_not_zero(top.value(), bottom.value(), greatest.value())
   common = Integer.from_sign_and_magnitude(bottom.negative, greatest.magnitude)
   if common.to_int() == 1 { return Rational { numerator: top, denominator: bottom } }
 

@@ -51,7 +51,6 @@ pub proof fn difference_units(a: Rational, b: Rational, scale: Int) {
 
   total = Ratio { top: units(a, scale) - units(b, scale), bottom: scale }
   prove a.ratio().minus(b.ratio()).equals(total)
-  equality_carries(a.sub(b).ratio(), a.ratio().minus(b.ratio()), total)
   counted(a.sub(b), scale, total.top)
 }
 
@@ -68,7 +67,6 @@ pub proof fn half_units(a: Rational, scale: Int, half: Int) {
   claim fits(a.half(), scale) and units(a.half(), scale) == half
 
   unfold fits(a, scale)
-  equality_carries(a.half().ratio(), a.ratio().half(), Ratio { top: half, bottom: scale })
   counted(a.half(), scale, half)
 }
 

@@ -69,7 +69,6 @@ proof fn slope_is_exact(start: Point, end: Point, direction: Point, slope: Ratio
     direction.y.ratio().over(direction.x.ratio()),
     upward.over(across),
   )
-  prove rise(start.spot(), end.spot()) == upward.over(across).top
 }
 
 // What the first sides of an outline add to its winding number.

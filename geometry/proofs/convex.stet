@@ -68,7 +68,6 @@ proof fn winds_from_corner(a: Spot, b: Spot, c: Spot, spot: Spot) {
   prove back * run(a, b) + out * run(a, c) == leftness(a, b, c) * run(a, spot)
   prove across * run(spot, a) + back * run(spot, b) + out * run(spot, c) == 0
   prove across * a.scale + back * b.scale + out * c.scale == leftness(a, b, c) * spot.scale
-  runs_join(a, spot, b)
   swapped(a, spot)
 }
 
@@ -131,10 +130,7 @@ proof fn fan_winds(piece: [Point], count: Int, spot: Spot) {
 
   (a, b, c) = (piece[0].spot(), piece[count - 2].spot(), piece[count - 1].spot())
   if surrounds(piece, spot) { prove depth(piece, count - 2, spot) > 0 }
-  if count == 2 {
-    reordered(a, c, spot)
-    return
-  }
+  if count == 2 { return }
 
   fan_winds(piece, count - 1, spot)
   fan_grows(piece, count, spot)

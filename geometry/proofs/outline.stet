@@ -164,7 +164,6 @@ pub proof fn retracing_keeps_area(after: [Point], before: [Point], sign: Int) {
 
   scale = common_scale(before)
   common_scale_suits(before, 1)
-  unfold retraces(after, before, sign)
   sweep_is_area(before, scale)
   swept = Ratio { top: Measure.sweep(scale).around(after), bottom: 2 * scale * scale }
   equality_carries(exact_signed_area(after), swept, Ratio {
@@ -230,7 +229,6 @@ proof fn sweep_is_determinant(a: Point, b: Point, scale: Int) {
   unfold Measure.sweep(scale).suits(a)
   unfold Measure.sweep(scale).suits(b)
   unfold Measure.sweep(scale).of_side(a, b)
-  product_units(a.x, b.y, scale)
   product_units(a.y, b.x, scale)
 }
 

@@ -36,10 +36,6 @@ pub proof fn lies_in_order(a: Spot, b: Spot, spot: Spot) {
   swapped(spot, a)
 }
 
-proof fn product_sign(x: Int, y: Int) {
-  claim (x * y > 0) == (x > 0 and y > 0 or x < 0 and y < 0) and (x * y == 0) == (x == 0 or y == 0)
-}
-
 proof fn shared_spot_passes(a: Spot, b: Spot, c: Spot, d: Spot, spot: Spot) {
   require lies_on(a, b, spot), lies_on(c, d, spot)
   claim may_meet(a, b, c, d)
@@ -57,13 +53,11 @@ proof fn line_is_reached(a: Spot, b: Spot, c: Spot, d: Spot, spot: Spot) {
   require lies_on(a, b, spot), leftness(c, d, spot) == 0
   claim reaches(a, b, c, d)
 
-  unfold lies_on(a, b, spot)
   (at_a, at_b) = (leftness(c, d, a), leftness(c, d, b))
   prove run(spot, a) * at_b - run(spot, b) * at_a
     == run(c, d) * leftness(a, b, spot) + run(b, a) * leftness(c, d, spot)
   prove rise(spot, a) * at_b - rise(spot, b) * at_a
     == rise(c, d) * leftness(a, b, spot) + rise(b, a) * leftness(c, d, spot)
-  product_sign(run(spot, a), at_b)
   if coincide(spot, a) { plane.rewritten(c, d, spot, a) }
 }
 
@@ -131,8 +125,6 @@ proof fn an_end_is_shared(a: Spot, b: Spot, c: Spot, d: Spot) {
   require not all_precede(a, b, c, d), not all_precede(c, d, a, b)
   claim any spot: Spot { lies_on(a, b, spot) and lies_on(c, d, spot) }
 
-  ends_lie_on(a, b)
-  ends_lie_on(c, d)
   lies_in_order(c, d, a)
   lies_in_order(c, d, b)
   lies_in_order(a, b, c)
