@@ -35,15 +35,23 @@ pub spec fn covers(piece: [Point], spot: Spot) -> Bool {
   every at in 0..piece.size { depth(piece, at, spot) >= 0 }
 }
 
-// It's meant for pieces, which have few corners, since it tries every three of them.
+// Three turns for each corner are enough, so a piece may have thousands of corners.
 pub fn is_convex(corners: [Point]) -> Bool {
   claim result == is_strictly_convex(corners)
 
-  corners.size >= 3 and every k in 0..corners.size {
-    every j in 0..k {
-      every i in 0..j { turn(corners[i], corners[j], corners[k]) == 1 }
+  if corners.size < 3 { return false }
+  for at in 2..corners.size {
+    invariant every k in 2..at { extends_fan(corners, k) }
+
+    if turn(corners[0], corners[1], corners[at]) <= 0
+        or turn(corners[0], corners[at - 1], corners[at]) <= 0
+        or turn(corners[at - 2], corners[at - 1], corners[at]) <= 0 {
+      return false
     }
   }
+
+  proof fan_is_convex(corners)
+  true
 }
 
 // A convex piece winds round the spots inside it, and round none outside it.

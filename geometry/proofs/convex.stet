@@ -153,3 +153,79 @@ proof fn fan_winds(piece: [Point], count: Int, spot: Spot) {
     }
   }
 }
+
+// True if a corner is left of the first side, of the side before it, and of the line from the first
+// corner to the one before it.
+spec fn extends_fan(corners: [Point], k: Int) -> Bool {
+  require 2 <= k < corners.size
+
+  leftness(corners[0].spot(), corners[1].spot(), corners[k].spot()) > 0
+    and leftness(corners[0].spot(), corners[k - 1].spot(), corners[k].spot()) > 0
+    and leftness(corners[k - 2].spot(), corners[k - 1].spot(), corners[k].spot()) > 0
+}
+
+proof fn fan_is_convex(corners: [Point]) {
+  require corners.size >= 3, every k in 2..corners.size { extends_fan(corners, k) }
+  claim is_strictly_convex(corners)
+
+  prove every k in 0..corners.size {
+    every j in 0..k {
+      every i in 0..j {
+        leftness(corners[i].spot(), corners[j].spot(), corners[k].spot()) > 0
+      }
+    }
+  } by {
+    fan_turns_left(corners, i, j, k)
+  }
+}
+
+// Each turn follows from five that come earlier, seen from one corner.
+proof fn fan_turns_left(corners: [Point], i: Int, j: Int, k: Int) {
+  require 0 <= i < j < k < corners.size, every at in 2..corners.size { extends_fan(corners, at) }
+  claim leftness(corners[i].spot(), corners[j].spot(), corners[k].spot()) > 0
+  decreases (k, if i == 0 { 0 } else if j == k - 1 { 1 } else { 2 })
+
+  (first, a, b) = (corners[0].spot(), corners[i].spot(), corners[j].spot())
+  (before, last) = (corners[k - 1].spot(), corners[k].spot())
+  prove extends_fan(corners, k)
+  if i == 0 and 1 < j < k - 1 {
+    fan_turns_left(corners, 0, 1, j)
+    fan_turns_left(corners, 0, 1, k - 1)
+    fan_turns_left(corners, 0, j, k - 1)
+    rays_keep_order(first, corners[1].spot(), b, before, last)
+  } else if 0 < i < k - 2 and j == k - 1 {
+    fan_turns_left(corners, 0, i, j)
+    fan_turns_left(corners, 0, k - 2, j)
+    fan_turns_left(corners, i, k - 2, j)
+    reordered(first, b, last)
+    reordered(first, a, b)
+    reordered(a, corners[k - 2].spot(), b)
+    reordered(first, corners[k - 2].spot(), b)
+    reordered(corners[k - 2].spot(), b, last)
+    reordered(a, b, last)
+    rays_keep_order(b, last, first, a, corners[k - 2].spot())
+  } else if 0 < i and j < k - 1 {
+    fan_turns_left(corners, 0, i, j)
+    fan_turns_left(corners, 0, j, k - 1)
+    fan_turns_left(corners, i, j, k - 1)
+    fan_turns_left(corners, 0, j, k)
+    fan_turns_left(corners, j, k - 1, k)
+    reordered(first, b, last)
+    reordered(first, a, b)
+    reordered(a, b, before)
+    reordered(first, b, before)
+    reordered(a, b, last)
+    rays_keep_order(b, before, last, first, a)
+  }
+}
+
+// Of four rays that lead counterclockwise from a hub, if one pair that skips a ray is less than a
+// half turn apart, then so is the other.
+proof fn rays_keep_order(hub: Spot, a: Spot, b: Spot, c: Spot, d: Spot) {
+  require leftness(hub, a, b) > 0, leftness(hub, b, c) > 0, leftness(hub, c, d) > 0
+  require leftness(hub, a, d) > 0
+  claim (leftness(hub, a, c) > 0) == (leftness(hub, b, d) > 0)
+
+  prove leftness(hub, a, c) * leftness(hub, b, d)
+    == leftness(hub, a, b) * leftness(hub, c, d) + leftness(hub, a, d) * leftness(hub, b, c)
+}
