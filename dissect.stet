@@ -20,6 +20,7 @@ import ./geometry/rational { in_full }
 import ./geometry/segment
 import ./geometry/ratio { equality_carries, sums_agree }
 import ./geometry/plane
+import ./puzzle/choice { puzzle_fragments }
 
 pub type Rational = rational.Rational
 pub type Point = point.Point
@@ -86,24 +87,46 @@ pub fn cut(first: Polygon, second: Polygon, max_pieces: Size = default_max_piece
 
   claim terminates
 
-  (first_area, second_area) = (first.area(), second.area())
-  difference = first_area.sub(second_area)
-  proof equality_carries(
-    difference.ratio(),
-    first_area.ratio().minus(second_area.ratio()),
-    exact_difference,
-  )
-  if not difference.is_zero() {
-    fail UnequalAreas { first: first_area, second: second_area, difference }
-  }
-
+  if compare_areas(first, second) is some(refusal) { fail refusal }
   fragments = fewest_fragments(first, second, max_pieces) catch NoRoom(_) {
     fail TooManyPieces { max_pieces }
   }
 
-  pieces = fragments.map(fragment => to_piece(fragment))
-  if not is_dissection(pieces, first, second) { panic("the pieces should tile both polygons") }
-  pieces
+  checked_pieces(fragments, first, second)
+}
+
+// Like `cut`, but looks for few enough pieces to cut out with scissors, and never gives more.
+// `max_pieces` counts only the pieces that it returns.
+pub fn puzzle_cut(
+  first: Polygon,
+  second: Polygon,
+  max_pieces: Size = default_max_pieces,
+) -> List<Piece> fails UnequalAreas | TooManyPieces {
+  spec exact_difference = first.exact_area().minus(second.exact_area())
+
+  claim (fails UnequalAreas) == (exact_difference.top != 0)
+  claim if fails UnequalAreas(refusal) {
+    refusal.first.is_exactly(first.exact_area())
+      and refusal.second.is_exactly(second.exact_area())
+      and refusal.difference.is_exactly(exact_difference)
+  }
+
+  claim if fails TooManyPieces(refusal) { refusal.max_pieces == max_pieces }
+  claim if succeeds { result.size <= max_pieces }
+  claim if succeeds { is_tiling(first, result.map(piece => piece.source)) }
+  claim if succeeds { is_tiling(second, result.map(piece => piece.target)) }
+  claim if succeeds {
+    every piece in result { piece.is_carried() }
+  }
+
+  claim terminates
+
+  if compare_areas(first, second) is some(refusal) { fail refusal }
+  fragments = puzzle_fragments(first, second, max_pieces) catch NoRoom(_) {
+    fail TooManyPieces { max_pieces }
+  }
+
+  checked_pieces(fragments, first, second)
 }
 
 // The limit never changes the pieces.
@@ -111,6 +134,25 @@ pub proof fn limit_changes_nothing(first: Polygon, second: Polygon, one: Size, o
   claim if cut(first, second, one) returns pieces and cut(first, second, other) returns same {
     pieces == same
   }
+}
+
+// Returns none if the areas are equal.
+fn compare_areas(first: Polygon, second: Polygon) -> UnequalAreas? {
+  (first_area, second_area) = (first.area(), second.area())
+  difference = first_area.sub(second_area)
+  proof equality_carries(
+    difference.ratio(),
+    first_area.ratio().minus(second_area.ratio()),
+    first.exact_area().minus(second.exact_area()),
+  )
+  if difference.is_zero() { return none }
+  UnequalAreas { first: first_area, second: second_area, difference }
+}
+
+fn checked_pieces(fragments: [Fragment], first: Polygon, second: Polygon) -> List<Piece> {
+  pieces = fragments.map(fragment => to_piece(fragment))
+  if not is_dissection(pieces, first, second) { panic("the pieces should tile both polygons") }
+  pieces
 }
 
 fn to_piece(fragment: Fragment) -> Piece {

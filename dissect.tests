@@ -1,17 +1,11 @@
 import random
-import ./helpers { random_outline, random_polygon, random_skew }
+import ./helpers { random_outline, random_polygon, random_skew, with_area }
 import ./test/model { plain_area, plainly_dissects }
 
 const cross = "1,0 2,0 2,1 3,1 3,2 2,2 2,3 1,3 1,2 0,2 0,1 1,1"
 
 fn is_dissected(first: Polygon, second: Polygon) -> Bool {
   plainly_dissects(cut(first, second), first, second)
-}
-
-// Widens or narrows a shape until it has this area.
-fn with_area(shape: Polygon, area: Rational) -> Polygon {
-  factor = area.div(shape.area())
-  Polygon(shape.corners.map(corner => Point { x: corner.x.mul(factor), y: corner.y }))
 }
 
 test "familiar shapes are cut into each other" {

@@ -33,6 +33,12 @@ pub fn random_polygon(seed: u32) -> Polygon {
   Polygon.new(random_outline(edit rng, grid: 7, tries).map(((x, y)) => Point(x, y)))
 }
 
+// Widens or narrows a shape until it has this area.
+pub fn with_area(shape: Polygon, area: Rational) -> Polygon {
+  factor = area.div(shape.area())
+  Polygon(shape.corners.map(corner => Point { x: corner.x.mul(factor), y: corner.y }))
+}
+
 // Where the grid's origin and its two unit steps go. That turns, mirrors, shears and stretches an
 // outline, and doesn't change whether it's simple.
 pub data Skew { origin: Point, right: Point, up: Point }

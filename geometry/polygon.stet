@@ -157,7 +157,7 @@ pub fn turn_at(corners: [Point], at: Int) -> Int {
 
 // Each corner is judged by the neighbors that it has once the earlier ones have gone, so that no
 // single drop changes the shape.
-fn without_straight_corners(corners: [Point]) -> List<Point> {
+pub fn without_straight_corners(corners: [Point]) -> List<Point> {
   claim retraces(result, corners, 1)
 
   var kept = List<Point>()

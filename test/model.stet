@@ -45,6 +45,35 @@ pub fn plainly_tiles(polygon: Polygon, pieces: [List<Point>]) -> Bool {
   total == plain_area(polygon.corners)
 }
 
+// True if two pieces have the same motion, and together fill the convex hull of their corners.
+pub fn has_joinable_pair(pieces: [Piece]) -> Bool {
+  for at, one in pieces {
+    for other in pieces[..at] {
+      if one.motion != other.motion { continue }
+      together = plain_area(one.source).add(plain_area(other.source))
+      if hull_area(Set.of(one.source + other.source).keys()) == together { return true }
+    }
+  }
+
+  false
+}
+
+// The hull's sides are the pairs with every other point on their left, or between the two.
+fn hull_area(points: [Point]) -> Rational {
+  var total = Rational(0)
+  for a in points {
+    for b in points {
+      is_side = points.all(p => {
+        is_left_of(p, a, b) or not is_left_of(p, b, a) and p.sub(a).dot(p.sub(b)).sign() <= 0
+      })
+
+      if is_side { total = total.add(a.cross(b).div(Rational(2))) }
+    }
+  }
+
+  total
+}
+
 // Adds up the trapezoids between each side and the x axis.
 pub fn plain_area(corners: [Point]) -> Rational {
   var total = Rational(0)

@@ -1,0 +1,46 @@
+// The rules that hold for every puzzle cut.
+
+import dissect { Polygon, Rational, TooManyPieces, UnequalAreas, cut, puzzle_cut }
+import ../helpers { random_polygon, with_area }
+import ../test/model { has_joinable_pair }
+import ./helpers as puzzles { judged_cut }
+
+test "any two shapes take no more pieces than in the ordinary cut" (
+  first_seed: u32,
+  second_seed: u32,
+) {
+  first = random_polygon(first_seed)
+  second = with_area(random_polygon(second_seed), first.area())
+  expect judged_cut(first, second).size <= cut(first, second).size
+}
+
+test "the limit counts the pieces that are returned, and doesn't change them" (
+  first_seed: u32,
+  second_seed: u32,
+) {
+  first = random_polygon(first_seed)
+  second = with_area(random_polygon(second_seed), first.area())
+  pieces = puzzle_cut(first, second)
+  expect puzzle_cut(first, second, max_pieces: pieces.size) == pieces
+
+  max_pieces = pieces.size - 1
+  expect puzzle_cut(first, second, max_pieces) fails TooManyPieces { max_pieces }
+}
+
+test "unequal areas are refused before the limit" {
+  (triangle, bar) = (Polygon.parse("0,0 4,0 1,2"), Polygon.parse("0,0 3,0 3,1 0,1"))
+  (first, second, difference) = (Rational(4), Rational(3), Rational(1))
+  expect puzzle_cut(triangle, bar, max_pieces: 0) fails UnequalAreas { first, second, difference }
+}
+
+test "a needle that would take a trillion pieces is refused" {
+  square = Polygon.parse("0,0 1,0 1,1 0,1")
+  needle = Polygon.parse("0,0 2000000000000,0 0,1/1000000000000")
+  expect puzzle_cut(square, needle) fails TooManyPieces { max_pieces: 10_000 }
+  expect puzzle_cut(needle, square) fails TooManyPieces { max_pieces: 10_000 }
+}
+
+test "the plain model sees that the ordinary cut's pieces could be joined" {
+  square = Polygon.parse("0,0 1,0 1,1 0,1")
+  expect has_joinable_pair(cut(square, square))
+}
