@@ -127,7 +127,7 @@ pub fn Polygon.area(self) -> Rational {
 pub spec fn Polygon.exact_area(self) -> Ratio { exact_signed_area(@corners) }
 
 // The area inside an outline, which is negative if the outline runs clockwise.
-fn signed_area(corners: [Point]) -> Rational {
+pub fn signed_area(corners: [Point]) -> Rational {
   claim result.is_exactly(exact_signed_area(corners))
 
   var doubled = Rational(0)
@@ -176,7 +176,7 @@ pub fn without_straight_corners(corners: [Point]) -> List<Point> {
   kept
 }
 
-fn from_leftmost(corners: [Point]) -> List<Point> {
+pub fn from_leftmost(corners: [Point]) -> List<Point> {
   claim retraces(result, corners, 1)
 
   var leftmost = 0

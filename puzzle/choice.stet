@@ -4,6 +4,7 @@ import ../cutting/overlay { fewest_fragments }
 import ../cutting/steps { Fragment, NoRoom }
 import ../geometry/polygon { Polygon }
 import ./joining { joined }
+import ./whole { carried_whole }
 
 // However low the limit is, the ordinary cut may make this many pieces, since joining can bring
 // them under it.
@@ -14,7 +15,9 @@ pub fn puzzle_fragments(first: Polygon, second: Polygon, room: Size) -> List<Fra
     fails NoRoom {
   claim if succeeds { result.size <= room }
 
-  fragments = joined(fewest_fragments(first, second, max(room, least_room)))
+  fragments =
+    joined(carried_whole(first, second) else fewest_fragments(first, second, max(room, least_room)))
+
   if fragments.size > room { fail NoRoom {} }
   fragments
 }
