@@ -109,7 +109,7 @@ fn Step.apply(self, take fragment: Fragment, room: Int) -> List<Fragment> fails 
   parts
 }
 
-fn Fragment.moved(self, motion: Motion) -> Fragment {
+pub fn Fragment.moved(self, motion: Motion) -> Fragment {
   Fragment { corners: @corners.map(corner => motion.apply(corner)), motion: @motion.then(motion) }
 }
 

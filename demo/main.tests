@@ -6,7 +6,7 @@ test "--puzzle chooses the puzzle cut, for the list and for the picture" with sc
   scenarios.run(main, autostart: false, () => {
     ordinary = run_command(shapes).stdout.lines().size
     puzzle = run_command("--puzzle {shapes}").stdout.lines().size
-    expect ordinary == 9 and 0 < puzzle < ordinary
+    expect ordinary == 9 and puzzle == 2
     expect run_command("--svg {shapes}").stdout.count("<polygon") == 2 * ordinary
     expect run_command("--svg {shapes} --puzzle").stdout.count("<polygon") == 2 * puzzle
   })

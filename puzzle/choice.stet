@@ -4,20 +4,46 @@ import ../cutting/overlay { fewest_fragments }
 import ../cutting/steps { Fragment, NoRoom }
 import ../geometry/polygon { Polygon }
 import ./joining { joined }
+import ./layers { layered }
+import ./pieces { keep_better }
 import ./whole { carried_whole }
 
-// However low the limit is, the ordinary cut may make this many pieces, since joining can bring
-// them under it.
+// If nothing else is found, the ordinary cut may make this many pieces however low the limit is,
+// since joining can bring them under it.
 const least_room = 10_000
+
+// Joining seldom leaves fewer than one piece in this many.
+const joining_gain = 3
 
 // Returns the pieces in their places in `second`. The two areas have to be equal.
 pub fn puzzle_fragments(first: Polygon, second: Polygon, room: Size) -> List<Fragment>
     fails NoRoom {
   claim if succeeds { result.size <= room }
 
-  fragments =
-    joined(carried_whole(first, second) else fewest_fragments(first, second, max(room, least_room)))
+  fragments = if carried_whole(first, second) is some(whole) {
+    joined(whole)
+  } else if found_cut(first, second) is some(found) {
+    or_ordinary(found, first, second)
+  } else {
+    joined(fewest_fragments(first, second, max(room, least_room)))
+  }
 
   if fragments.size > room { fail NoRoom {} }
   fragments
+}
+
+// The best cut that the shapes' geometry suggests, if any. The limit plays no part in it.
+fn found_cut(first: Polygon, second: Polygon) -> List<Fragment>? {
+  joined(try layered(first.corners, second.corners))
+}
+
+// Returns the ordinary cut instead, with its neighbors joined, if that's better.
+fn or_ordinary(take found: List<Fragment>, first: Polygon, second: Polygon) -> List<Fragment> {
+  ordinary = fewest_fragments(first, second, joining_gain * found.size) catch NoRoom(_) {
+    return found
+  }
+
+  var best: List<Fragment>? = found
+  keep_better(edit best, joined(ordinary))
+  best else never
 }

@@ -34,3 +34,8 @@ pub fn random_length(edit rng: random.Rng) -> Rational {
   digits = if rng.below(4) == 0 { rng.below(30) } else { 0 }
   Rational.parse("{1 + rng.below(6)}{"7".repeat(digits)}") else panic("it's a number")
 }
+
+// Returns how many pieces it takes in the worse direction.
+pub fn count_both_ways(first: Polygon, second: Polygon) -> Int {
+  max(judged_cut(first, second).size, judged_cut(second, first).size)
+}

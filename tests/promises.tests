@@ -4,7 +4,7 @@ import dissect { Motion, Point, Polygon, Rational, TooManyPieces, cut, puzzle_cu
 import random
 import ../geometry/polygon { turn_at }
 import ../helpers { random_outline, random_point }
-import ./helpers as puzzles { judged_cut, placed, random_length }
+import ./helpers as puzzles { count_both_ways, judged_cut, placed, random_length }
 
 test "a shape that's only shifted or turned is cut at its inward corners" (seed: u32) {
   var rng = random.new(seed)
@@ -39,4 +39,84 @@ test "a thin L is turned in two pieces, where the ordinary cut has too many" {
   motions = judged_cut(first, second).map(piece => piece.motion)
   expect motions == [:half_turn(Point(0, 0)), :half_turn(Point(0, 0))]
   expect cut(first, second) fails TooManyPieces { max_pieces: 10_000 }
+}
+
+// A trapezoid on a base from the origin, whose top runs from `left` to `right`.
+fn trapezoid(base: Rational, height: Rational, left: Rational, right: Rational) -> List<Point> {
+  top = [right, left].map(x => Point { x, y: height })
+  [Point(0, 0), Point { x: base, y: Rational(0) }] + top
+}
+
+fn rectangle(width: Rational, height: Rational) -> List<Point> {
+  trapezoid(width, height, Rational(0), width)
+}
+
+// From 0 to 1, and often at or very near one of those.
+fn random_share(edit rng: random.Rng) -> Rational {
+  if rng.below(4) == 0 { return Rational(rng.below(2)) }
+  (part, rest) = (random_length(edit rng), random_length(edit rng))
+  part.div(part.add(rest))
+}
+
+fn count_anywhere(edit rng: random.Rng, first: [Point], second: [Point]) -> Int {
+  (one, other) = placed(edit rng, first, second)
+  count_both_ways(one, other)
+}
+
+test "parallelograms on equal bases take 2 pieces if their tops meet" (seed: u32) {
+  var rng = random.new(seed)
+  (base, height) = (random_length(edit rng), random_length(edit rng))
+  lean = random_length(edit rng).sub(random_length(edit rng))
+  further = lean.add(base.mul(random_share(edit rng)))
+  first = trapezoid(base, height, lean, lean.add(base))
+  second = trapezoid(base, height, further, further.add(base))
+  expect count_anywhere(edit rng, first, second) <= 2
+}
+
+test "a trapezoid takes 3 pieces to become the rectangle of its height" (seed: u32) {
+  var rng = random.new(seed)
+  (base, height) = (random_length(edit rng), random_length(edit rng))
+  right = base.mul(random_share(edit rng))
+  left = right.mul(random_share(edit rng))
+  width = base.add(right).sub(left).half()
+  first = trapezoid(base, height, left, right)
+  expect count_anywhere(edit rng, first, rectangle(width, height)) <= 3
+}
+
+test "a triangle takes 3 pieces to become the rectangle of its height or on its base" (seed: u32) {
+  var rng = random.new(seed)
+  (base, height) = (random_length(edit rng), random_length(edit rng))
+  tip = base.mul(random_share(edit rng))
+  second = if rng.below(2) == 0 {
+    rectangle(base.half(), height)
+  } else {
+    rectangle(base, height.half())
+  }
+
+  expect count_anywhere(edit rng, trapezoid(base, height, tip, tip), second) <= 3
+}
+
+test "rectangles take 3 pieces if neither is more than twice as wide" (seed: u32) {
+  var rng = random.new(seed)
+  (width, height) = (random_length(edit rng), random_length(edit rng))
+  factor = Rational(1).add(random_share(edit rng))
+  wider = rectangle(width.mul(factor), height.div(factor))
+  expect count_anywhere(edit rng, rectangle(width, height), wider) <= 3
+}
+
+test "Euclid's parallelogram takes 2 pieces, under a limit of 2 but not of 1" {
+  (first, second) = (Polygon.parse("0,0 4,0 5,2 1,2"), Polygon.parse("0,0 4,0 4,2 0,2"))
+  pieces = judged_cut(first, second)
+  expect pieces.size == 2 and puzzle_cut(first, second, max_pieces: 2) == pieces
+  expect puzzle_cut(first, second, max_pieces: 1) fails TooManyPieces { max_pieces: 1 }
+  expect cut(first, second).size == 9
+}
+
+test "a triangle, a trapezoid and a rectangle from the schoolbook take 3 pieces" {
+  (one, other) = each(
+    ("0,0 4,0 1,2", "0,0 4,0 4,1 0,1"),
+    ("0,0 6,0 4,2 2,2", "0,0 4,0 4,2 0,2"),
+    ("0,0 25,0 25,16 0,16", "0,0 20,0 20,20 0,20"),
+  )
+  expect count_both_ways(Polygon.parse(one), Polygon.parse(other)) <= 3
 }
