@@ -5,7 +5,8 @@ import ../cutting/steps { Fragment, NoRoom }
 import ../geometry/polygon { Polygon }
 import ./joining { joined }
 import ./layers { layered }
-import ./pieces { keep_better }
+import ./pieces { keep_better, undone }
+import ./pythagoras { squares_into_one }
 import ./whole { carried_whole }
 
 // If nothing else is found, the ordinary cut may make this many pieces however low the limit is,
@@ -34,7 +35,10 @@ pub fn puzzle_fragments(first: Polygon, second: Polygon, room: Size) -> List<Fra
 
 // The best cut that the shapes' geometry suggests, if any. The limit plays no part in it.
 fn found_cut(first: Polygon, second: Polygon) -> List<Fragment>? {
-  joined(try layered(first.corners, second.corners))
+  var best = layered(first.corners, second.corners).map(cut => joined(cut))
+  if squares_into_one(first, second) is some(cut) { keep_better(edit best, joined(cut)) }
+  if squares_into_one(second, first) is some(cut) { keep_better(edit best, joined(undone(cut))) }
+  best
 }
 
 // Returns the ordinary cut instead, with its neighbors joined, if that's better.

@@ -26,6 +26,11 @@ fn smallest_piece(cut: [Fragment]) -> Rational {
   smallest_area(cut.map(fragment => fragment.corners))
 }
 
+// The same cut, from the second shape to the first.
+pub fn undone(cut: [Fragment]) -> List<Fragment> {
+  cut.map(fragment => Fragment.at_rest(copy fragment.corners).moved(fragment.motion.inverse()))
+}
+
 // Given the cuts that take two shapes to the same place, returns one from the first to the second.
 pub fn chained(first: [Fragment], second: [Fragment]) -> List<Fragment> {
   var cut = List<Fragment>()

@@ -3,7 +3,7 @@
 import dissect { Piece, Point, Polygon, Rational }
 import random
 import ../helpers { random_point }
-import ../test/model { has_joinable_pair, plainly_dissects }
+import ../test/model { has_joinable_pair, plain_area, plainly_dissects }
 
 // Makes a puzzle cut, and has the plain model judge it.
 pub fn judged_cut(first: Polygon, second: Polygon) -> List<Piece> {
@@ -38,4 +38,12 @@ pub fn random_length(edit rng: random.Rng) -> Rational {
 // Returns how many pieces it takes in the worse direction.
 pub fn count_both_ways(first: Polygon, second: Polygon) -> Int {
   max(judged_cut(first, second).size, judged_cut(second, first).size)
+}
+
+// True if it takes at most this many pieces either way, and none is under 1% of the area.
+pub fn suits_scissors(first: Polygon, second: Polygon, most: Int) -> Bool {
+  least = first.area().div(Rational(100))
+  [judged_cut(first, second), judged_cut(second, first)].all(pieces => {
+    pieces.size <= most and not pieces.any(piece => plain_area(piece.source).is_below(least))
+  })
 }

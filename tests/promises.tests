@@ -4,7 +4,7 @@ import dissect { Motion, Point, Polygon, Rational, TooManyPieces, cut, puzzle_cu
 import random
 import ../geometry/polygon { turn_at }
 import ../helpers { random_outline, random_point }
-import ./helpers as puzzles { count_both_ways, judged_cut, placed, random_length }
+import ./helpers as puzzles { count_both_ways, judged_cut, placed, random_length, suits_scissors }
 
 test "a shape that's only shifted or turned is cut at its inward corners" (seed: u32) {
   var rng = random.new(seed)
@@ -119,4 +119,20 @@ test "a triangle, a trapezoid and a rectangle from the schoolbook take 3 pieces"
     ("0,0 25,0 25,16 0,16", "0,0 20,0 20,20 0,20"),
   )
   expect count_both_ways(Polygon.parse(one), Polygon.parse(other)) <= 3
+}
+
+test "two squares take 5 pieces to become the square on their hypotenuse" (seed: u32) {
+  var rng = random.new(seed)
+  (a, b, zero) = (random_length(edit rng), random_length(edit rng), Rational(0))
+  squares = [(zero, zero), (a.add(b), zero), (a.add(b), b), (a, b), (a, a), (zero, a)].map(
+    ((x, y)) => Point { x, y }
+  )
+  (x, y) = if rng.below(2) == 0 { (a, b) } else { (b, a) }
+  (side, next) = (Point { x, y }, Point { x: y.neg(), y: x })
+  expect count_anywhere(edit rng, squares, [Point(0, 0), side, side.add(next), next]) <= 5
+}
+
+test "Pythagoras's 3-4-5 figure takes 5 pieces, whichever way the square leans" {
+  square = Polygon.parse(each("0,0 4,3 1,7 -3,4", "0,0 3,4 -1,7 -4,3"))
+  expect suits_scissors(Polygon.parse("0,0 7,0 7,3 4,3 4,4 0,4"), square, most: 5)
 }
