@@ -21,6 +21,7 @@ import ./geometry/segment
 import ./geometry/ratio { equality_carries, sums_agree }
 import ./geometry/plane
 import ./puzzle/choice { puzzle_fragments }
+import ./puzzle/search { full_effort }
 
 pub type Rational = rational.Rational
 pub type Point = point.Point
@@ -122,7 +123,7 @@ pub fn puzzle_cut(
   claim terminates
 
   if compare_areas(first, second) is some(refusal) { fail refusal }
-  fragments = puzzle_fragments(first, second, max_pieces) catch NoRoom(_) {
+  fragments = puzzle_fragments(first, second, max_pieces, full_effort) catch NoRoom(_) {
     fail TooManyPieces { max_pieces }
   }
 

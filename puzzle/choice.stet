@@ -7,6 +7,7 @@ import ./joining { joined }
 import ./layers { layered }
 import ./pieces { keep_better, undone }
 import ./pythagoras { squares_into_one }
+import ./search { searched }
 import ./whole { carried_whole }
 
 // If nothing else is found, the ordinary cut may make this many pieces however low the limit is,
@@ -17,13 +18,13 @@ const least_room = 10_000
 const joining_gain = 3
 
 // Returns the pieces in their places in `second`. The two areas have to be equal.
-pub fn puzzle_fragments(first: Polygon, second: Polygon, room: Size) -> List<Fragment>
+pub fn puzzle_fragments(first: Polygon, second: Polygon, room: Size, effort: Size) -> List<Fragment>
     fails NoRoom {
   claim if succeeds { result.size <= room }
 
   fragments = if carried_whole(first, second) is some(whole) {
     joined(whole)
-  } else if found_cut(first, second) is some(found) {
+  } else if found_cut(first, second, effort) is some(found) {
     or_ordinary(found, first, second)
   } else {
     joined(fewest_fragments(first, second, max(room, least_room)))
@@ -34,10 +35,14 @@ pub fn puzzle_fragments(first: Polygon, second: Polygon, room: Size) -> List<Fra
 }
 
 // The best cut that the shapes' geometry suggests, if any. The limit plays no part in it.
-fn found_cut(first: Polygon, second: Polygon) -> List<Fragment>? {
+fn found_cut(first: Polygon, second: Polygon, effort: Size) -> List<Fragment>? {
   var best = layered(first.corners, second.corners).map(cut => joined(cut))
   if squares_into_one(first, second) is some(cut) { keep_better(edit best, joined(cut)) }
   if squares_into_one(second, first) is some(cut) { keep_better(edit best, joined(undone(cut))) }
+  if searched(first.corners, second.corners, best?.size, effort) is some(cut) {
+    keep_better(edit best, joined(cut))
+  }
+
   best
 }
 

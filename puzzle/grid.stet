@@ -10,9 +10,7 @@ pub data Dot { x: Coordinate, y: Coordinate }
 
 pub Dot is Ordered
 
-pub fn Dot.new(x: i128, y: i128) -> Dot {
-  Dot { x: coordinate(x), y: coordinate(y) }
-}
+pub fn Dot.new(x: i128, y: i128) -> Dot { Dot { x: coordinate(x), y: coordinate(y) } }
 
 fn coordinate(value: i128) -> Coordinate {
   if not (-(1 << 60) <= value <= 1 << 60) { panic("a moved shape stays near the origin") }

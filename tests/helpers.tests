@@ -3,11 +3,28 @@
 import dissect { Piece, Point, Polygon, Rational }
 import random
 import ../helpers { random_point }
+import ../puzzle/choice { puzzle_fragments }
 import ../test/model { has_joinable_pair, plain_area, plainly_dissects }
 
 // Makes a puzzle cut, and has the plain model judge it.
 pub fn judged_cut(first: Polygon, second: Polygon) -> List<Piece> {
-  pieces = dissect.puzzle_cut(first, second)
+  judged(dissect.puzzle_cut(first, second), first, second)
+}
+
+// Tests that run hundreds of times search only this long.
+pub const brief_effort = 10_000
+
+pub fn brief_cut(first: Polygon, second: Polygon) -> List<Piece> {
+  pieces = puzzle_fragments(first, second, dissect.default_max_pieces, brief_effort)
+    .map(fragment => {
+      source = fragment.moved(fragment.motion.inverse()).corners
+      Piece { source, target: copy fragment.corners, motion: copy fragment.motion }
+    })
+
+  judged(pieces, first, second)
+}
+
+fn judged(take pieces: List<Piece>, first: Polygon, second: Polygon) -> List<Piece> {
   expect plainly_dissects(pieces, first, second)
   expect not has_joinable_pair(pieces)
   pieces
@@ -33,11 +50,6 @@ pub fn placed(edit rng: random.Rng, first: [Point], second: [Point]) -> (Polygon
 pub fn random_length(edit rng: random.Rng) -> Rational {
   digits = if rng.below(4) == 0 { rng.below(30) } else { 0 }
   Rational.parse("{1 + rng.below(6)}{"7".repeat(digits)}") else panic("it's a number")
-}
-
-// Returns how many pieces it takes in the worse direction.
-pub fn count_both_ways(first: Polygon, second: Polygon) -> Int {
-  max(judged_cut(first, second).size, judged_cut(second, first).size)
 }
 
 // True if it takes at most this many pieces either way, and none is under 1% of the area.

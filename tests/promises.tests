@@ -4,7 +4,7 @@ import dissect { Motion, Point, Polygon, Rational, TooManyPieces, cut, puzzle_cu
 import random
 import ../geometry/polygon { turn_at }
 import ../helpers { random_outline, random_point }
-import ./helpers as puzzles { count_both_ways, judged_cut, placed, random_length, suits_scissors }
+import ./helpers as puzzles { brief_cut, judged_cut, placed, random_length, suits_scissors }
 
 test "a shape that's only shifted or turned is cut at its inward corners" (seed: u32) {
   var rng = random.new(seed)
@@ -60,7 +60,7 @@ fn random_share(edit rng: random.Rng) -> Rational {
 
 fn count_anywhere(edit rng: random.Rng, first: [Point], second: [Point]) -> Int {
   (one, other) = placed(edit rng, first, second)
-  count_both_ways(one, other)
+  max(brief_cut(one, other).size, brief_cut(other, one).size)
 }
 
 test "parallelograms on equal bases take 2 pieces if their tops meet" (seed: u32) {
@@ -118,7 +118,7 @@ test "a triangle, a trapezoid and a rectangle from the schoolbook take 3 pieces"
     ("0,0 6,0 4,2 2,2", "0,0 4,0 4,2 0,2"),
     ("0,0 25,0 25,16 0,16", "0,0 20,0 20,20 0,20"),
   )
-  expect count_both_ways(Polygon.parse(one), Polygon.parse(other)) <= 3
+  expect suits_scissors(Polygon.parse(one), Polygon.parse(other), most: 3)
 }
 
 test "two squares take 5 pieces to become the square on their hypotenuse" (seed: u32) {

@@ -1,9 +1,11 @@
 // The rules that hold for every puzzle cut.
 
 import dissect { Polygon, Rational, TooManyPieces, UnequalAreas, cut, puzzle_cut }
+import ../cutting/steps { NoRoom }
+import ../puzzle/choice { puzzle_fragments }
 import ../helpers { random_polygon, with_area }
 import ../test/model { has_joinable_pair }
-import ./helpers as puzzles { judged_cut }
+import ./helpers as puzzles { brief_cut, brief_effort }
 
 test "any two shapes take no more pieces than in the ordinary cut" (
   first_seed: u32,
@@ -11,7 +13,7 @@ test "any two shapes take no more pieces than in the ordinary cut" (
 ) {
   first = random_polygon(first_seed)
   second = with_area(random_polygon(second_seed), first.area())
-  expect judged_cut(first, second).size <= cut(first, second).size
+  expect brief_cut(first, second).size <= cut(first, second).size
 }
 
 test "the limit counts the pieces that are returned, and doesn't change them" (
@@ -20,11 +22,9 @@ test "the limit counts the pieces that are returned, and doesn't change them" (
 ) {
   first = random_polygon(first_seed)
   second = with_area(random_polygon(second_seed), first.area())
-  pieces = puzzle_cut(first, second)
-  expect puzzle_cut(first, second, max_pieces: pieces.size) == pieces
-
-  max_pieces = pieces.size - 1
-  expect puzzle_cut(first, second, max_pieces) fails TooManyPieces { max_pieces }
+  pieces = puzzle_fragments(first, second, 10_000, brief_effort)
+  expect puzzle_fragments(first, second, pieces.size, brief_effort) == pieces
+  expect puzzle_fragments(first, second, pieces.size - 1, brief_effort) fails NoRoom {}
 }
 
 test "unequal areas are refused before the limit" {
