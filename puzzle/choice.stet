@@ -36,7 +36,9 @@ pub fn puzzle_fragments(first: Polygon, second: Polygon, room: Size, effort: Siz
 
 // The best cut that the shapes' geometry suggests, if any. The limit plays no part in it.
 fn found_cut(first: Polygon, second: Polygon, effort: Size) -> List<Fragment>? {
-  var best = layered(first.corners, second.corners).map(cut => joined(cut))
+  var best: List<Fragment>? = none
+  if layered(first, second) is some(cut) { keep_better(edit best, joined(cut)) }
+  if layered(second, first) is some(cut) { keep_better(edit best, joined(undone(cut))) }
   if squares_into_one(first, second) is some(cut) { keep_better(edit best, joined(cut)) }
   if squares_into_one(second, first) is some(cut) { keep_better(edit best, joined(undone(cut))) }
   if searched(first.corners, second.corners, best?.size, effort) is some(cut) {

@@ -13,7 +13,7 @@ import ./partition { starting_at }
 import ./pieces { keep_better }
 
 // A way that takes more pieces than this is left to the ordinary cut, which is faster.
-const room = 60
+pub const room = 60
 
 // A parallelogram, by its two sides from one corner, and the fragments that fill it.
 pub data Slab { corner: Point, along: Point, up: Point, fragments: List<Fragment> }

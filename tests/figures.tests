@@ -1,9 +1,9 @@
 // Figures that no promise covers, which the search has to find.
 
-import dissect { Polygon, Rational, puzzle_cut }
+import dissect { Point, Polygon, Rational, puzzle_cut }
 import random
 import ../test/model { plain_area }
-import ./helpers { judged_cut, placed, suits_scissors }
+import ./helpers { brief_cut, judged_cut, placed, suits_scissors }
 
 const tilted_square = "0,0 2,1 1,3 -1,2"
 const house = "0,0 4,0 4,3 2,5 0,3"
@@ -57,4 +57,16 @@ test "the pieces don't depend on how the outlines were written" {
   pieces = puzzle_cut(Polygon.parse(house), Polygon.parse("0,0 4,0 4,4 0,4"))
   rewritten = Polygon.parse("2,5 4,3 4,1.5 8/2,0 0,0 0,0 0,3")
   expect puzzle_cut(rewritten, Polygon.parse("4,4 4,0 2,0 0,0 0,4 4,4")) == pieces
+}
+
+test "figures whose numbers have nothing in common are cut into layers" {
+  (most, first, second) = each(
+    (6, "0,0 7.13,0 7.13,2.07 3.31,2.07 3.31,5.59 0,5.59", "0,0 5.1,0 5.1,5 0,5"),
+    (7, "0,0 4.3,0 4.3,3.1 1.7,5.2 0,3.1", "0,0 3.7,0 3.7,5 0,5"),
+    (13, "0,0 6.1,0.7 5.3,4.9 0.9,3.7", "0,0 5,0 5,4 0,4"),
+  )
+  (shape, block) = (Polygon.parse(first), Polygon.parse(second))
+  stretch = shape.area().div(block.area())
+  fitted = Polygon(block.corners.map(corner => Point { x: corner.x, y: corner.y.mul(stretch) }))
+  expect brief_cut(shape, fitted).size <= most and brief_cut(fitted, shape).size <= most
 }
