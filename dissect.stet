@@ -112,7 +112,12 @@ pub fn puzzle_cut(
       and refusal.difference.is_exactly(exact_difference)
   }
 
-  claim if fails TooManyPieces(refusal) { refusal.max_pieces == max_pieces }
+  // Any limit that's enough for `cut` is enough for this.
+  claim if fails TooManyPieces(refusal) {
+    refusal.max_pieces == max_pieces and pieces_needed(first, second) > max_pieces
+  }
+
+  claim if succeeds { result.size <= pieces_needed(first, second) }
   claim if succeeds { result.size <= max_pieces }
   claim if succeeds { is_tiling(first, result.map(piece => piece.source)) }
   claim if succeeds { is_tiling(second, result.map(piece => piece.target)) }
@@ -134,6 +139,20 @@ pub fn puzzle_cut(
 pub proof fn limit_changes_nothing(first: Polygon, second: Polygon, one: Size, other: Size) {
   claim if cut(first, second, one) returns pieces and cut(first, second, other) returns same {
     pieces == same
+  }
+}
+
+// The limit never changes a puzzle cut, and lets it through if it has no more pieces than that. The
+// one exception is where the ordinary cut needs more than both the limit and 10,000.
+pub proof fn puzzle_limit_counts_pieces(first: Polygon, second: Polygon, one: Size, other: Size) {
+  claim if puzzle_cut(first, second, one) returns pieces
+      and puzzle_cut(first, second, other) returns same {
+    pieces == same
+  }
+
+  claim if puzzle_cut(first, second, one) returns pieces
+      and puzzle_cut(first, second, other) fails TooManyPieces(_) {
+    pieces.size > other or pieces_needed(first, second) > max(other, 10_000)
   }
 }
 

@@ -1,6 +1,6 @@
 // Chooses the puzzle cut from the cuts that are found.
 
-import ../cutting/overlay { fewest_fragments }
+import ../cutting/overlay { fewest_fragments, pieces_needed }
 import ../cutting/steps { Fragment, NoRoom }
 import ../geometry/polygon { Polygon }
 import ./joining { joined }
@@ -20,21 +20,32 @@ const joining_gain = 3
 // Returns the pieces in their places in `second`. The two areas have to be equal.
 pub fn puzzle_fragments(first: Polygon, second: Polygon, room: Size, effort: Size) -> List<Fragment>
     fails NoRoom {
-  claim if succeeds { result.size <= room }
-
-  fragments = if carried_whole(first, second) is some(whole) {
-    joined(whole)
-  } else if found_cut(first, second, effort) is some(found) {
-    or_ordinary(found, first, second)
-  } else {
-    joined(fewest_fragments(first, second, max(room, least_room)))
+  claim if succeeds {
+    result.size <= room and result.size <= pieces_needed(first, second)
   }
 
+  claim if pieces_needed(first, second) <= room { succeeds }
+
+  fragments = own_cut(first, second, effort)
+    else joined(fewest_fragments(first, second, max(room, least_room)))
   if fragments.size > room { fail NoRoom {} }
   fragments
 }
 
-// The best cut that the shapes' geometry suggests, if any. The limit plays no part in it.
+// Returns none if there's nothing but the ordinary cut to go on. The limit plays no part in this.
+fn own_cut(first: Polygon, second: Polygon, effort: Size) -> List<Fragment>? {
+  claim if result is some(cut) { cut.size <= pieces_needed(first, second) }
+
+  if carried_whole(first, second) is some(whole) { return joined(whole) }
+
+  var best = found_cut(first, second, effort)
+  count = try best?.size
+  ordinary = fewest_fragments(first, second, joining_gain * count) catch NoRoom(_) { return best }
+  keep_better(edit best, joined(ordinary))
+  best
+}
+
+// The best cut that the shapes' geometry suggests, if any.
 fn found_cut(first: Polygon, second: Polygon, effort: Size) -> List<Fragment>? {
   var best: List<Fragment>? = none
   if layered(first, second) is some(cut) { keep_better(edit best, joined(cut)) }
@@ -46,15 +57,4 @@ fn found_cut(first: Polygon, second: Polygon, effort: Size) -> List<Fragment>? {
   }
 
   best
-}
-
-// Returns the ordinary cut instead, with its neighbors joined, if that's better.
-fn or_ordinary(take found: List<Fragment>, first: Polygon, second: Polygon) -> List<Fragment> {
-  ordinary = fewest_fragments(first, second, joining_gain * found.size) catch NoRoom(_) {
-    return found
-  }
-
-  var best: List<Fragment>? = found
-  keep_better(edit best, joined(ordinary))
-  best else never
 }

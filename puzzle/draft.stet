@@ -52,7 +52,7 @@ fn area_of(ring: [Edge]) -> F64 {
 
 // Guesses how many convex pieces a ring takes. A cut does away with one dent, or with two if each
 // lies between the other's sides, carried on.
-fn piece_count(ring: [Edge]) -> Int {
+fn piece_count(ring: [Edge]) -> Size {
   var waiting = List<(Edge, Edge)>(), count = 1
   for at, after in ring {
     before = edge_before(ring, at)
@@ -81,7 +81,7 @@ pub type Draft {
   pub readonly sources: List<Frozen<Part>>,
   pub readonly targets: List<Frozen<Part>>,
   pub readonly laid: List<Frozen<Laid>> = [],
-  pub readonly pieces: Int = 0,
+  pub readonly pieces: Size = 0,
   pub readonly smallest: F64 = F64.infinity(),
 }
 
@@ -118,7 +118,7 @@ pub fn Draft.after(self, attempt: Attempt) -> List<Draft> {
 
 fn Draft.lay(edit self, ring: [Edge], source_home: Move, target_home: Move) {
   count = piece_count(ring)
-  @pieces += count
+  @pieces = total([@pieces, count])
   @smallest = min(@smallest, area_of(ring) / F64(count))
   move = source_home.inverse().then(target_home)
   @laid.push(Frozen.of(Laid { ring: target_home.carry(ring), move }))
@@ -141,9 +141,18 @@ pub fn Draft.rank(self) -> (Int, F64) { (@pieces, -@smallest) }
 // No way of finishing the draft is likely to take fewer pieces in all than this.
 pub fn Draft.fewest_pieces(self) -> Int {
   if @sources.is_empty() { return @pieces }
-  (sources, targets) =
-    (@sources.sum(part => piece_count(part.ring)), @targets.sum(part => piece_count(part.ring)))
+  sources = total(@sources.map(part => piece_count(part.ring)))
+  targets = total(@targets.map(part => piece_count(part.ring)))
   @pieces + max(2, max(sources, targets))
+}
+
+fn total(counts: [Size]) -> Size {
+  var sum: Size = 0
+  for count in counts {
+    sum = Size.of(sum + count) else panic("a draft's corners fit in memory")
+  }
+
+  sum
 }
 
 // Drafts that have the same parts left have the same key, wherever those lie.
@@ -156,7 +165,8 @@ pub fn Draft.key(self) -> u64 {
 
 // How hard the rest looks. Corners count for most, since each has to end up in a piece.
 pub fn Draft.difficulty(self, whole_area: F64) -> F64 {
-  corners = @sources.sum(part => part.ring.size) + @targets.sum(part => part.ring.size)
+  corners =
+    total(@sources.map(part => part.ring.size)) + total(@targets.map(part => part.ring.size))
   F64(corners) + 2.0 * @area_left() / whole_area
 }
 

@@ -51,7 +51,7 @@ pub fn has_joinable_pair(pieces: [Piece]) -> Bool {
     for other in pieces[..at] {
       if one.motion != other.motion { continue }
       together = plain_area(one.source).add(plain_area(other.source))
-      if hull_area(Set.of(one.source + other.source).keys()) == together { return true }
+      if hull_area(Set.of(copy one.source + other.source).keys()) == together { return true }
     }
   }
 
