@@ -32,6 +32,11 @@ fn check(name: Str, first: Polygon, second: Polygon) {
   pieces = dissect.cut(first, second)
   Console.print("{name}: {pieces.size} pieces in {Clock.monotonic() - start}")
   if not plainly_dissects(pieces, first, second) { panic("the plain model rejects the {name}") }
+
+  puzzle = dissect.puzzle_cut(first, second)
+  if puzzle.size > pieces.size or not plainly_dissects(puzzle, first, second) {
+    panic("the plain model rejects the puzzle cut of the {name}, or it has more pieces")
+  }
 }
 
 fn main() {

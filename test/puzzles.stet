@@ -1,0 +1,60 @@
+// Makes puzzle cuts with the full search, as a user's program would, and holds them to their time.
+
+import dissect { Point, Polygon }
+import tasks
+import ./model { has_joinable_pair, plainly_dissects }
+
+// The ordinary cut of any of these figures is quick, and the puzzle cut may take this much longer.
+const patience = 5s
+
+fn check_figure(name: Str, outline: Str, goal: Str, most: Int) {
+  (first, unfitted) = (Polygon.parse(outline), Polygon.parse(goal))
+  stretch = first.area().div(unfitted.area())
+  second = Polygon(unfitted.corners.map(corner => Point { x: corner.x, y: corner.y.mul(stretch) }))
+  pieces = tasks.isolated(limits: tasks.Limits { cpu: :total(patience) }, () => {
+    dissect.puzzle_cut(first, second)
+  })
+
+  Console.print("{name}: {pieces.size} pieces")
+  if pieces.size > most { panic("the {name} should take at most {most} pieces") }
+  if not plainly_dissects(pieces, first, second) or has_joinable_pair(pieces) {
+    panic("the plain model rejects the {name}")
+  }
+
+  if dissect.puzzle_cut(first, second, max_pieces: pieces.size) != pieces {
+    panic("the limit changes the pieces of the {name}")
+  }
+}
+
+// The ordinary cut would take minutes over these, or have too many pieces.
+fn check_turned(name: Str, outline: [Point], most: Int) {
+  (first, second) = (Polygon(outline), Polygon(outline.map(corner => corner.neg())))
+  pieces = tasks.isolated(limits: tasks.Limits { cpu: :total(40s) }, () => {
+    dissect.puzzle_cut(first, second, max_pieces: most)
+  })
+
+  Console.print("{name}: {pieces.size} pieces")
+}
+
+fn main() {
+  check_figure("star", "2,0 5,2 8,0 7,4 10,6 6,6 5,10 4,6 0,6 3,4", "0,0 6,0 6,1 0,1", most: 7)
+  check_figure(
+    "diamond",
+    "2,0 3,0 3,1 4,1 4,2 5,2 5,3 4,3 4,4 3,4 3,5 2,5 2,4 1,4 1,3 0,3 0,2 1,2 1,1 2,1",
+    "0,0 3,2 1,5 -2,3",
+    most: 8,
+  )
+
+  blot =
+    "0,0 3,1 5,-1 8,1 11,0 10,3 13,5 10,7 12,10 8,9 7,13 5,10 2,12 2,8 -1,9 0,6 -3,5 0,4 -2,2 1,2"
+  check_figure("blot", blot, "0,0 10,0 10,1 0,1", most: 25)
+  check_figure("heptagon", "0,0 5,-1 9,2 8,6 5,8 1,7 -2,3", "0,0 7,0 7,1 0,1", most: 17)
+
+  check_turned("parabola", List.filled_by(10_000, at => Point(at, at * at)), most: 1)
+  lower = List.filled_by(3_000, at => Point(4 * at, at % 2 * 4))
+  check_turned(
+    "zigzag",
+    lower + lower.map(corner => corner.add(Point(0, 2))).reversed(),
+    most: 2_999,
+  )
+}
