@@ -44,3 +44,11 @@ test "the plain model sees that the ordinary cut's pieces could be joined" {
   square = Polygon.parse("0,0 1,0 1,1 0,1")
   expect has_joinable_pair(cut(square, square))
 }
+
+test "the README's puzzle cut prints what it says" {
+  pieces = puzzle_cut(Polygon.parse("0,0 4,0 5,2 1,2"), Polygon.parse("0,0 4,0 4,2 0,2"))
+  expect pieces.map(piece => "{piece.source}: {piece.motion}") == [
+    "[(0, 0), (4, 0), (4, 2), (1, 2)]: shift by (0, 0)",
+    "[(4, 0), (5, 2), (4, 2)]: shift by (-4, 0)",
+  ]
+}
