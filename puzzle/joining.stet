@@ -12,8 +12,6 @@ pub fn joined(fragments: [Fragment]) -> List<Fragment> {
 
   var kept = Map<Int, Fragment>(), owners = Map<Segment, Int>()
   for id, fragment in fragments {
-    invariant kept.size <= id
-
     var grown = fragment
     while find_partner(grown, kept, owners) is some((partner, corners)) {
       invariant kept.size <= id

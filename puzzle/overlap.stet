@@ -92,10 +92,8 @@ fn trace(take edges: List<Edge>) -> List<List<Edge>>? {
   while edges.pop() is some(first) {
     decreases edges.size
 
-    spec left = edges.size
     var path: List<Edge> = [first], last = first
     while last.end != first.start {
-      invariant edges.size <= left
       decreases edges.size
 
       last = edges.swap_remove(next_edge(edges, last))
@@ -117,8 +115,6 @@ fn next_edge(edges: [Edge], last: Edge) -> Int {
 
   var best: (Int, Dot)? = none
   for at, edge in edges {
-    invariant if best is some((found, _)) { 0 <= found < at }
-
     if edge.start != last.end { continue }
     if best is some((_, rival)) {
       (hand, rival_hand) = (last.heading.cross(edge.heading), last.heading.cross(rival))

@@ -72,10 +72,7 @@ fn Search.run(edit self, start: Draft, attempts: Size) {
     decreases @effort
 
     @spend(1)
-    spec left = @effort
     for pieces in 1..most_pieces {
-      invariant @effort <= left
-
       edit queue = @queues.get(pieces) else continue
       next = queue.pop() else continue
       @extend(next.draft, attempts)

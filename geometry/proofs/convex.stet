@@ -200,9 +200,7 @@ proof fn fan_turns_left(corners: [Point], i: Int, j: Int, k: Int) {
     reordered(first, b, last)
     reordered(first, a, b)
     reordered(a, corners[k - 2].spot(), b)
-    reordered(first, corners[k - 2].spot(), b)
     reordered(corners[k - 2].spot(), b, last)
-    reordered(a, b, last)
     rays_keep_order(b, last, first, a, corners[k - 2].spot())
   } else if 0 < i and j < k - 1 {
     fan_turns_left(corners, 0, i, j)
@@ -210,11 +208,6 @@ proof fn fan_turns_left(corners: [Point], i: Int, j: Int, k: Int) {
     fan_turns_left(corners, i, j, k - 1)
     fan_turns_left(corners, 0, j, k)
     fan_turns_left(corners, j, k - 1, k)
-    reordered(first, b, last)
-    reordered(first, a, b)
-    reordered(a, b, before)
-    reordered(first, b, before)
-    reordered(a, b, last)
     rays_keep_order(b, before, last, first, a)
   }
 }
