@@ -9,8 +9,8 @@ import ./joining { joined }
 import ./pieces { keep_better }
 
 // Effort is counted in pairs of edges that are compared, and not in time, so that every machine
-// finds the same cut. This much takes about a second.
-pub const full_effort = 10_000_000
+// finds the same cut. This much takes under a second.
+pub const full_effort = 6_000_000
 
 // Beyond either of these, the effort would run out before any draft was finished.
 const most_corners = 120
