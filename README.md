@@ -125,6 +125,6 @@ Four other calls of `panic` check facts of geometry that aren't proved: that a s
 - That the pieces are as few as this page says. That includes the puzzle cut's five promises, which are tested on random shapes of each kind, at sizes and proportions of up to 30 digits.
 - That the puzzle cut has no more pieces than `cut` returns. The proof gives that wherever `cut` returns at least a piece for each of a shape's triangles, which isn't proved.
 - That no two pieces of a puzzle cut could be joined, and that a tie goes to the largest smallest piece.
-- That a long outline is cut in seconds, which is tested on a zigzag of 6,000 corners, and that the puzzle cut of four figures of up to 20 corners takes under five seconds. The other times on this page were measured by hand.
+- That a long outline is cut in seconds, which is tested on a zigzag of 6,000 corners, and that the puzzle cut takes seconds, on four figures of up to 20 corners. The other times on this page were measured by hand.
 - Reading numbers and outlines from text, and printing them.
 - That a polygon's `corners` have no straight ones and start from the leftmost, so that one shape is one value.

@@ -4,8 +4,9 @@ import dissect { Point, Polygon }
 import tasks
 import ./model { has_joinable_pair, plainly_dissects }
 
-// The ordinary cut of any of these figures is quick, and the puzzle cut may take this much longer.
-const patience = 5s
+// The ordinary cut of any of these figures is quick, and the puzzle cut may take five seconds
+// longer. `stet test` builds a script to run about three times slower than `stet build` does.
+const patience = 15s
 
 fn check_figure(name: Str, outline: Str, goal: Str, most: Int) {
   (first, unfitted) = (Polygon.parse(outline), Polygon.parse(goal))
