@@ -1,7 +1,7 @@
 # Notes
 
 ## Open questions
-- The puzzle cut may take five seconds longer than the ordinary cut. I took that to mean the ordinary cut under a limit of 10,000 or more. Under a lower one the ordinary cut can stop early, but the puzzle cut may still have to make up to 10,000 pieces, to see how few they are once joined. Is that what you meant?
+- An upright square of area 2 or 5 has a side that no fraction gives, and nothing may be rounded. So the square is refused unless the area is the square of a fraction. Some of those areas do have a slanted square with exact corners, as the cross of five squares has `0,0 2,1 1,3 -1,2`. You asked for upright ones, so that still has to be typed. Would you like it made for you?
 
 ## Rules that must always hold
 The first seven hold for both the ordinary cut and the puzzle cut.
@@ -14,6 +14,7 @@ The first seven hold for both the ordinary cut and the puzzle cut.
 6. An outline that crosses or touches itself is refused, and every simple polygon is accepted.
 7. Nothing is rounded, however large or fine my numbers are.
 8. The puzzle cut never gives me more pieces than the ordinary cut, and never fails where that succeeds.
+9. A rectangle or a square that's made for me has exactly my shape's area, and stands upright with its lower left corner at (0, 0). Cutting to it gives the very pieces that I'd get by typing its corners.
 
 ## Other rules
 - A corner may be repeated straight after itself, or at the end to close the outline, and may lie straight between its neighbors. Such corners are dropped. A polygon's `corners` run counterclockwise from the leftmost, and from the lowest of those if there's a tie.
@@ -26,3 +27,7 @@ The first seven hold for both the ordinary cut and the puzzle cut.
 - A piece that doesn't move has a shift by (0, 0).
 - The ordinary cut doesn't join neighboring pieces, even if they move together, so a square takes 4 pieces to become itself.
 - In a puzzle cut, no two pieces with the same motion together form a convex piece. Of the cuts that it finds with equally few pieces, it gives the one whose smallest piece is largest. Neither cut promises the fewest pieces.
+- With up to 20 corners and short numbers, the puzzle cut may take five seconds longer than the ordinary cut does under a limit of 10,000 or more.
+- A rectangle is refused only for a width of zero or less, and a square only for an area that isn't the square of a fraction. The refusal gives that width or area. A rectangle that's too thin to cut within the limit is still made.
+- In the demo, W is the argument straight after `--width`, even if it's negative. If that's one of the demo's options, W is missing, and I get the usage line. `--square` may be repeated, as `--puzzle` and `--svg` may.
+- The demo reports wrong usage first, then a fault in my outline, and then one in W.
