@@ -20,6 +20,7 @@ import ./geometry/rational { in_full }
 import ./geometry/segment
 import ./geometry/ratio { equality_carries, sums_agree }
 import ./geometry/plane
+import ./geometry/rectangle { upright_rectangle }
 import ./puzzle/choice { puzzle_fragments }
 import ./puzzle/search { full_effort }
 
@@ -50,6 +51,8 @@ pub data UnequalAreas { first: Rational, second: Rational, difference: Rational 
 
 pub data TooManyPieces { max_pieces: Size }
 
+pub data WidthNotPositive { width: Rational }
+
 UnequalAreas is Shown {
   fn text(self) -> LogLine {
     (first, second, difference) = (in_full(@first), in_full(@second), in_full(@difference.abs()))
@@ -60,6 +63,12 @@ UnequalAreas is Shown {
 TooManyPieces is Shown {
   fn text(self) -> LogLine {
     "the dissection has more pieces than max_pieces, which is {@max_pieces}"
+  }
+}
+
+WidthNotPositive is Shown {
+  fn text(self) -> LogLine {
+    "the width has to be more than zero, but it's {in_full(@width)}"
   }
 }
 
@@ -154,6 +163,13 @@ pub proof fn puzzle_limit_counts_pieces(first: Polygon, second: Polygon, one: Si
       and puzzle_cut(first, second, other) fails TooManyPieces(_) {
     pieces.size > other or pieces_needed(first, second) > max(other, 10_000)
   }
+}
+
+// Makes the upright rectangle of this width that has the shape's area. Its lower left corner is at
+// (0, 0).
+pub fn rectangle_for(shape: Polygon, width: Rational) -> Polygon fails WidthNotPositive {
+  if width.sign() <= 0 { fail WidthNotPositive { width } }
+  upright_rectangle(width, shape.area().div(width))
 }
 
 // Returns none if the areas are equal.
