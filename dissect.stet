@@ -21,6 +21,7 @@ import ./geometry/segment
 import ./geometry/ratio { equality_carries, sums_agree }
 import ./geometry/plane
 import ./geometry/rectangle { upright_rectangle }
+import ./geometry/root { square_root }
 import ./puzzle/choice { puzzle_fragments }
 import ./puzzle/search { full_effort }
 
@@ -53,6 +54,9 @@ pub data TooManyPieces { max_pieces: Size }
 
 pub data WidthNotPositive { width: Rational }
 
+// No fraction is the side of a square with this area.
+pub data IrrationalSide { area: Rational }
+
 UnequalAreas is Shown {
   fn text(self) -> LogLine {
     (first, second, difference) = (in_full(@first), in_full(@second), in_full(@difference.abs()))
@@ -69,6 +73,12 @@ TooManyPieces is Shown {
 WidthNotPositive is Shown {
   fn text(self) -> LogLine {
     "the width has to be more than zero, but it's {in_full(@width)}"
+  }
+}
+
+IrrationalSide is Shown {
+  fn text(self) -> LogLine {
+    "an upright square of area {in_full(@area)} can't be made exactly, since its side isn't a whole number or a fraction"
   }
 }
 
@@ -170,6 +180,14 @@ pub proof fn puzzle_limit_counts_pieces(first: Polygon, second: Polygon, one: Si
 pub fn rectangle_for(shape: Polygon, width: Rational) -> Polygon fails WidthNotPositive {
   if width.sign() <= 0 { fail WidthNotPositive { width } }
   upright_rectangle(width, shape.area().div(width))
+}
+
+// Makes the upright square that has the shape's area. Its lower left corner is at (0, 0). Nothing
+// is rounded, so it fails unless the area is the square of a fraction.
+pub fn square_for(shape: Polygon) -> Polygon fails IrrationalSide {
+  area = shape.area()
+  side = square_root(area) else fail IrrationalSide { area }
+  upright_rectangle(side, side)
 }
 
 // Returns none if the areas are equal.

@@ -1,10 +1,12 @@
 // The rectangles and squares that the package makes to suit a shape.
 
-import dissect { Point, Polygon, Rational, WidthNotPositive, cut, puzzle_cut, rectangle_for }
+import dissect {
+  IrrationalSide, Polygon, Rational, WidthNotPositive, cut, puzzle_cut, rectangle_for, square_for,
+}
 import random
-import ../helpers { points, random_outline, random_skew }
+import ../helpers { points, random_outline, random_skew, with_area }
 import ../test/model { plain_area }
-import ./helpers as puzzles { random_length }
+import ./helpers as puzzles { judged_cut, random_length }
 
 const triangle = "0,0 4,0 1,2"
 
@@ -51,4 +53,41 @@ test "a width of zero or less is refused, and given in full" {
   expect rectangle_for(shape, width) fails WidthNotPositive { width }
   message = "{rectangle_for(shape, width).corners}" catch e { "{e}" }
   expect message == "the width has to be more than zero, but it's {width}"
+}
+
+test "a square has the shape's area, wherever the shape lies" {
+  (shape, corners) = each(
+    (triangle, "0,0 2,0 2,2 0,2"),
+    ("-5,-5 -5,4 -1,4 -1,-5", "0,0 6,0 6,6 0,6"),
+    ("0,0 9/2,0 0,1", "0,0 3/2,0 3/2,3/2 0,3/2"),
+    ("0,0 4,3 1,7 -3,4", "0,0 5,0 5,5 0,5"),
+  )
+  expect square_for(Polygon.parse(shape)).corners == points(corners)
+}
+
+test "a 4 by 9 rectangle and its square take at most 3 pieces, in either direction" {
+  shape = Polygon.parse("-5,-5 -5,4 -1,4 -1,-5")
+  square = square_for(shape)
+  expect judged_cut(shape, square).size <= 3 and judged_cut(square, shape).size <= 3
+}
+
+test "a shape has the square that I'd type, and one of twice its area has none" (seed: u32) {
+  var rng = random.new(seed)
+  side = random_length(edit rng).div(random_length(edit rng))
+  shape = with_area(random_shape(edit rng), side.mul(side))
+  typed = "0,0 {side},0 {side},{side} 0,{side}"
+  made = square_for(shape)
+  expect made.corners == points(typed) and made == Polygon.parse(typed)
+
+  area = side.mul(side).mul(Rational(2))
+  expect square_for(with_area(shape, area)) fails IrrationalSide { area }
+}
+
+test "a square whose side isn't a fraction is refused, however near it comes to one" {
+  area = number(each("2", "5", "1/2", "4.{"0".repeat(1_200)}1"))
+  shape = with_area(Polygon.parse(triangle), area)
+  expect square_for(shape) fails IrrationalSide { area }
+  message = "{square_for(shape).corners}" catch e { "{e}" }
+  expect message
+    == "an upright square of area {area} can't be made exactly, since its side isn't a whole number or a fraction"
 }
