@@ -20,8 +20,8 @@ import ./geometry/rational { in_full }
 import ./geometry/segment
 import ./geometry/ratio { equality_carries, sums_agree }
 import ./geometry/plane
-import ./geometry/rectangle { upright_rectangle }
-import ./geometry/root { square_root }
+import ./geometry/rectangle { is_as_typed, upright_rectangle }
+import ./geometry/root { is_root, root_carries, square_root }
 import ./puzzle/choice { puzzle_fragments }
 import ./puzzle/search { full_effort }
 
@@ -178,16 +178,59 @@ pub proof fn puzzle_limit_counts_pieces(first: Polygon, second: Polygon, one: Si
 // Makes the upright rectangle of this width that has the shape's area. Its lower left corner is at
 // (0, 0).
 pub fn rectangle_for(shape: Polygon, width: Rational) -> Polygon fails WidthNotPositive {
+  claim succeeds == (width.top() > 0)
+  claim if fails WidthNotPositive(refusal) { refusal.width == width }
+  claim if succeeds {
+    any height: Rational {
+      width.ratio().times(height.ratio()).equals(shape.exact_area())
+        and is_as_typed(result, width, height)
+    }
+  }
+
+  claim if succeeds { result.exact_area().equals(shape.exact_area()) }
+  claim terminates
+
   if width.sign() <= 0 { fail WidthNotPositive { width } }
-  upright_rectangle(width, shape.area().div(width))
+  area = shape.area()
+  height = area.div(width)
+  proof ratio.signs_agree(area.ratio(), shape.exact_area())
+  made = upright_rectangle(width, height)
+  proof {
+    product = width.ratio().times(height.ratio())
+    equality_carries(product, area.ratio(), shape.exact_area())
+    equality_carries(made.exact_area(), product, shape.exact_area())
+  }
+
+  made
 }
 
 // Makes the upright square that has the shape's area. Its lower left corner is at (0, 0). Nothing
 // is rounded, so it fails unless the area is the square of a fraction.
 pub fn square_for(shape: Polygon) -> Polygon fails IrrationalSide {
+  claim succeeds == any side: Rational { is_root(side, shape.exact_area()) }
+  claim if fails IrrationalSide(refusal) { refusal.area.is_exactly(shape.exact_area()) }
+  claim if succeeds {
+    any side: Rational {
+      side.top() > 0 and is_root(side, shape.exact_area()) and is_as_typed(result, side, side)
+    }
+  }
+
+  claim if succeeds { result.exact_area().equals(shape.exact_area()) }
+  claim terminates
+
   area = shape.area()
+  proof ratio.signs_agree(area.ratio(), shape.exact_area())
+  prove every root: Rational {
+    is_root(root, area.ratio()) == is_root(root, shape.exact_area())
+  } by {
+    root_carries(root, area.ratio(), shape.exact_area())
+  }
+
   side = square_root(area) else fail IrrationalSide { area }
-  upright_rectangle(side, side)
+  prove is_root(side, shape.exact_area())
+  made = upright_rectangle(side, side)
+  proof equality_carries(made.exact_area(), side.ratio().times(side.ratio()), shape.exact_area())
+  made
 }
 
 // Returns none if the areas are equal.

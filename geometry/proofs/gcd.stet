@@ -153,3 +153,24 @@ pub proof fn one_is_coprime(number: Int) {
 
   linked_by(Matrix { a: number, b: 1, c: 1, d: 0 }, number, 1, 1, 0)
 }
+
+pub proof fn squares_stay_coprime(first: Int, second: Int) {
+  require are_coprime(first, second)
+  claim are_coprime(first * first, second * second)
+
+  prove every m: Matrix {
+    if m.links(first, second, 1, 0) { are_coprime(first * first, second * second) }
+  } by {
+    // The determinant is u + v, and each term of its cube has first or second squared in it.
+    (u, v) = (first * m.d, -second * m.b)
+    squares = Matrix {
+      a: first * first,
+      b: -m.b * m.b * (v + 3 * u),
+      c: second * second,
+      d: m.d * m.d * (u + 3 * v),
+    }
+
+    prove squares.a * squares.d - squares.b * squares.c == (u + v) * (u + v) * (u + v)
+    if m.links(first, second, 1, 0) { linked_by(squares, first * first, second * second, 1, 0) }
+  }
+}
