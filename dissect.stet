@@ -21,7 +21,7 @@ import ./geometry/segment
 import ./geometry/ratio { equality_carries, sums_agree }
 import ./geometry/plane
 import ./geometry/rectangle { is_as_typed, upright_rectangle }
-import ./geometry/root { is_root, root_carries, square_root }
+import ./geometry/root { is_root, square_root }
 import ./puzzle/choice { puzzle_fragments }
 import ./puzzle/search { full_effort }
 
@@ -193,15 +193,8 @@ pub fn rectangle_for(shape: Polygon, width: Rational) -> Polygon fails WidthNotP
   if width.sign() <= 0 { fail WidthNotPositive { width } }
   area = shape.area()
   height = area.div(width)
-  proof ratio.signs_agree(area.ratio(), shape.exact_area())
-  made = upright_rectangle(width, height)
-  proof {
-    product = width.ratio().times(height.ratio())
-    equality_carries(product, area.ratio(), shape.exact_area())
-    equality_carries(made.exact_area(), product, shape.exact_area())
-  }
-
-  made
+  proof equality_carries(width.ratio().times(height.ratio()), area.ratio(), shape.exact_area())
+  upright_rectangle(width, height)
 }
 
 // Makes the upright square that has the shape's area. Its lower left corner is at (0, 0). Nothing
@@ -219,18 +212,12 @@ pub fn square_for(shape: Polygon) -> Polygon fails IrrationalSide {
   claim terminates
 
   area = shape.area()
-  proof ratio.signs_agree(area.ratio(), shape.exact_area())
   prove every root: Rational {
     is_root(root, area.ratio()) == is_root(root, shape.exact_area())
-  } by {
-    root_carries(root, area.ratio(), shape.exact_area())
   }
 
   side = square_root(area) else fail IrrationalSide { area }
-  prove is_root(side, shape.exact_area())
-  made = upright_rectangle(side, side)
-  proof equality_carries(made.exact_area(), side.ratio().times(side.ratio()), shape.exact_area())
-  made
+  upright_rectangle(side, side)
 }
 
 // Returns none if the areas are equal.

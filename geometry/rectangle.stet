@@ -5,7 +5,7 @@ part proofs/rectangle
 import ./outline { exact_signed_area, shoelace }
 import ./point { Point, determinant }
 import ./polygon { Polygon }
-import ./ratio { Ratio, equality_carries, tops_add }
+import ./ratio { Ratio, equality_carries }
 import ./rational { Rational }
 
 // True if these are the corners (0, 0), (width, 0), (width, height) and (0, height), in that order.

@@ -58,9 +58,7 @@ fn whole_root(number: Integer) -> Integer? {
   if excess < 0 or number.compare(next.mul(next)) >= 0 { panic("the root should be rounded down") }
   if excess == 0 { return root }
 
-  prove every other: Integer { not is_whole_root(other.value(), number.value()) } by {
-    no_square_between(root.value(), number.value(), other.value())
-  }
+  prove every other: Integer { not is_whole_root(other.value(), number.value()) }
 
   none
 }

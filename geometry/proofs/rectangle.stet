@@ -33,12 +33,4 @@ proof fn add_side(corners: [Point], at: Int, so_far: Int, top: Int, bottom: Int)
     shoelace(corners, at).equals(Ratio { top: so_far, bottom })
   require determinant(corners[at], corners[(at + 1) % 4]).equals(Ratio { top, bottom })
   claim shoelace(corners, at + 1).equals(Ratio { top: so_far + top, bottom })
-
-  tops_add(
-    shoelace(corners, at),
-    determinant(corners[at], corners[(at + 1) % 4]),
-    so_far,
-    top,
-    bottom,
-  )
 }
