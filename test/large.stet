@@ -39,7 +39,22 @@ fn check(name: Str, first: Polygon, second: Polygon) {
   }
 }
 
+// The shape has 10,000 corners, and the square's side has 20,000 digits.
+fn check_made_shapes() {
+  shape = ribbon(10_000)
+  if dissect.rectangle_for(shape, Rational(7)) != rectangle_like(shape, 7) {
+    panic("the made rectangle isn't the typed one")
+  }
+
+  side = "{"7".repeat(20_000)}/3"
+  triangle = Polygon.parse("-{side},0 {side},0 0,{side}")
+  if dissect.square_for(triangle) != Polygon.parse("0,0 {side},0 {side},{side} 0,{side}") {
+    panic("the made square isn't the typed one")
+  }
+}
+
 fn main() {
+  check_made_shapes()
   check("ribbon", ribbon(800), rectangle_like(ribbon(800), 4_000))
   check("disk", disk(100), rectangle_like(disk(100), 2))
   square = Polygon.parse("0,0 1,0 1,1 0,1")
