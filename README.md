@@ -23,11 +23,35 @@ That prints seven pieces, starting with:
 |-|-|
 | `cut(first, second, max_pieces: 10_000)` | Returns the pieces. It fails with `UnequalAreas { first, second, difference }`, where the difference is first minus second, or with `TooManyPieces { max_pieces }`. |
 | `puzzle_cut(first, second, max_pieces: 10_000)` | The same, with few enough pieces for scissors. See [The puzzle cut](#the-puzzle-cut). |
+| `rectangle_for(shape, width)` | Makes the rectangle of that width that has the shape's area. It fails with `WidthNotPositive { width }`. |
+| `square_for(shape)` | Makes the square that has the shape's area. It fails with `IrrationalSide { area }`. See [Making the second shape](#making-the-second-shape). |
 | `Piece` | `source` and `target` are its corners in each shape, counterclockwise, and `motion` carries the one to the other. |
 | `Motion` | `:shift(offset)` or `:half_turn(center)`, with `apply(point)`, `inverse()` and `then(next)`. |
 | `Polygon.parse(text)`, `Polygon(points)` | Makes a polygon from corners that run either way round, such as `"0,0 7/2,0 0.5,-3"`. It fails with a `PolygonError` that says what's wrong, such as which two sides meet. A polygon has `corners` and `area()`. |
 | `Point(1, 2)`, `Point { x, y }` | A point with whole or `Rational` coordinates. The y axis points up. |
 | `Rational(7, 2)`, `Rational.parse("3.5")` | A fraction of any size, with `add`, `sub`, `mul`, `div`, `is_below` and, for drawing, `to_float`. |
+
+## Making the second shape
+To cut a figure into a rectangle or a square, you needn't work out the corners:
+
+```stet
+import shapes/dissect { Polygon, Rational }
+
+fn main() {
+  triangle = Polygon.parse("0,0 4,0 1,2")
+  Console.print("{dissect.rectangle_for(triangle, Rational(8)).corners}")
+  Console.print("{dissect.square_for(triangle).corners}")
+}
+```
+
+That prints:
+
+    [(0, 0), (8, 0), (8, 1/2), (0, 1/2)]
+    [(0, 0), (2, 0), (2, 2), (0, 2)]
+
+Each stands upright, with its lower left corner at (0, 0), wherever your shape lies. It's a polygon like any other, so either cut takes it, as the first shape or the second.
+
+Every shape has a rectangle of every width above zero. But nothing is rounded, so a square can only be made if the area is the square of a fraction, as 4 and 9/4 are. An area of 2 or 5 is refused. Some such areas have a slanted square, like the cross's in [The demo](#the-demo), whose corners you can type.
 
 ## The puzzle cut
 `cut`, the ordinary cut, follows one method for all shapes. `puzzle_cut` looks for few pieces instead:
@@ -81,12 +105,19 @@ It lists the pieces, or with `--svg` draws both shapes. This cuts a cross into a
 
 Add `--puzzle`, with or without `--svg`, for the puzzle cut.
 
+In place of the second shape, `--width W` makes the rectangle of that width, and `--square` makes the square. W is written like any number in an outline, such as `4`, `7/2` or `0.25`. Options may stand anywhere among the arguments.
+
+    tmp/demo --puzzle --width 4 "0,0 4,0 5,2 1,2"
+    tmp/demo --svg --square "0,0 7,0 7,3 4,3 4,4 0,4" > tmp/square.svg
+
+A refusal, or a W that isn't a number, gives a message and exit status 1. Wrong usage, such as both options at once, gives the usage line and 2.
+
 ## How it cuts
 In the ordinary cut, both shapes are triangulated. Each triangle becomes a parallelogram when its tip is turned over, and up to three rounds of cutting and sliding make that a layer of one rectangle. The second shape's cuts are then laid over the first's.
 
 It doesn't find the fewest pieces. The cross above takes 38, where a clever hand needs 4, and a very thin or very small part takes many more.
 
-With short numbers, 8,000 pieces take one to ten seconds. Shapes with few corners are at the slow end, since they're cut in up to 25 ways to find the best. Long decimals, or many different denominators, make the work several times slower. The limit is on pieces and not on time: an outline of 10,000 corners can take a minute or two, even to be refused.
+With short numbers, 8,000 pieces take one to ten seconds. Shapes with few corners are at the slow end, since they're cut in up to 25 ways to find the best. Long decimals, or many different denominators, make the work several times slower. The limit is on pieces and not on time: an outline of 10,000 corners can take a minute or two, even to be refused, and so can a needle whose length has thousands of digits.
 
 The puzzle cut, in puzzle/, cuts a shape that moves whole only at its inward corners. For any other, it keeps the best of these, with neighbors that move together joined:
 
@@ -103,9 +134,10 @@ These hold for every call that doesn't panic or run out of memory. The panics ar
 - **Unequal areas.** Both cuts refuse two shapes for their area exactly when their areas differ, and report the exact areas and difference.
 - **The limit.** `cut` never returns more than `max_pieces` pieces, and the limit never changes them. It fails for the limit exactly when the same cutting with no limit would give more pieces than that, or a shape has more than `max_pieces` + 2 corners. A cutting that couldn't finish counts as too many. Nothing is proved about how many pieces a shape takes.
 - **The puzzle cut's limit.** `puzzle_cut` never returns more than `max_pieces` pieces, and the limit never changes them. It succeeds under every limit that `cut` succeeds under, and has no more pieces than the lowest of those. If it gives some pieces under one limit, it only fails under another if they're more than that, or if `cut` needs more than both that and 10,000.
+- **Made shapes.** A made rectangle or square has exactly your shape's area, so neither cut refuses the pair for area. It equals what `Polygon(points)` gives for the corners (0, 0), (w, 0), (w, h) and (0, h), where w is your width, or for a square is the same as h. A rectangle is refused exactly when the width is zero or less, and a square exactly when no fraction's square is the area. The refusal holds that width or area. The square's proof uses a whole-number square root from Stet's library, which is checked on every call.
 - **Fractions.** Adding, subtracting, multiplying, dividing and comparing never rounds. Every fraction is in lowest terms, so `==` on fractions and points compares their values.
 - **Motions.** `apply` does exactly the shift or the half turn that it names. For every point, `then` has the effect of one motion followed by the other, and `inverse` brings it back.
-- **It ends.** `cut`, `puzzle_cut`, `Polygon(points)` and `Polygon.parse` never loop forever. No index in the package is ever out of range, and it never divides by zero, unless you ask `Rational` to.
+- **It ends.** `cut`, `puzzle_cut`, `rectangle_for`, `square_for`, `Polygon(points)` and `Polygon.parse` never loop forever. No index in the package is ever out of range, and it never divides by zero, unless you ask `Rational` to.
 
 `stet add` still counts 4 loops and 2 guards, since it doesn't run these proofs. The loops are proved to end, and the guards are on 128-bit counts.
 
@@ -118,7 +150,7 @@ The cutting itself isn't proved right. Before it returns, each cut checks its an
 
 That last step rests on a textbook fact that isn't proved here: a simple outline winds once round each point inside it, and not at all round the others. "Every point" means every point with rational coordinates.
 
-Four other calls of `panic` check facts of geometry that aren't proved: that a simple outline has area, that it has an ear to cut off, that a piece has corners, and that a piece on its way lies in the rectangle. Given the first, it's proved that every `Polygon` has a positive area and three corners or more. The puzzle cut has about 20 more for facts of its own, such as that a cut into a shape comes out again, and that a moved shape stays on the search's grid.
+Six other calls of `panic` check facts that aren't proved: that a simple outline has area, that it has an ear to cut off, that a piece has corners, that a piece on its way lies in the rectangle, that a made rectangle is simple, and that the library's square root is right. Given the first, it's proved that every `Polygon` has a positive area and three corners or more. The puzzle cut has about 20 more for facts of its own, such as that a cut into a shape comes out again, and that a moved shape stays on the search's grid.
 
 ## What's only tested
 - That none of those panics happens, so that shapes of equal area do get a dissection, unless it has too many pieces. A slow, plain model in test/model.stet judges the answers for random shapes, including slanted ones with negative and fractional corners, and for three cuts of up to 8,000 pieces.
@@ -126,5 +158,5 @@ Four other calls of `panic` check facts of geometry that aren't proved: that a s
 - That the puzzle cut has no more pieces than `cut` returns. The proof gives that wherever `cut` returns at least a piece for each of a shape's triangles, which isn't proved.
 - That no two pieces of a puzzle cut could be joined, and that a tie goes to the largest smallest piece.
 - That a long outline is cut in seconds, which is tested on a zigzag of 6,000 corners, and that the puzzle cut takes seconds, on four figures of up to 20 corners. The other times on this page were measured by hand.
-- Reading numbers and outlines from text, and printing them.
+- Reading numbers and outlines from text, printing them, and the demo with its options.
 - That a polygon's `corners` have no straight ones and start from the leftmost, so that one shape is one value.
