@@ -127,17 +127,19 @@ The puzzle cut, in puzzle/, cuts a shape that moves whole only at its inward cor
 - **The ordinary cut.**
 
 ## What's proved
-These hold for every call that doesn't panic or run out of memory. The panics are listed in the next section.
+These hold for every call that doesn't panic or run out of memory. The next section says what can panic.
+
+Nothing is proved about how long a call takes, or how many pieces a shape needs. So the proofs don't promise that your shapes will fit under a limit.
 
 - **Outlines.** `Polygon(points)` accepts an outline exactly when it's simple: apart from a corner that's repeated at once, it has three corners or more, and no two sides share a point other than the corner between two neighbors. When a refusal names two sides, they are two sides of your outline that break this rule.
 - **The polygon is the shape that you gave.** Its area is the size of what the shoelace formula gives for your outline, and it winds round each point as often as your outline does, taken counterclockwise.
-- **Unequal areas.** Both cuts refuse two shapes for their area exactly when their areas differ, and report the exact areas and difference.
-- **The limit.** `cut` never returns more than `max_pieces` pieces, and the limit never changes them. It fails for the limit exactly when the same cutting with no limit would give more pieces than that, or a shape has more than `max_pieces` + 2 corners. A cutting that couldn't finish counts as too many. Nothing is proved about how many pieces a shape takes.
-- **The puzzle cut's limit.** `puzzle_cut` never returns more than `max_pieces` pieces, and the limit never changes them. It succeeds under every limit that `cut` succeeds under, and has no more pieces than the lowest of those. If it gives some pieces under one limit, it only fails under another if they're more than that, or if `cut` needs more than both that and 10,000.
-- **Made shapes.** A made rectangle or square has exactly your shape's area, so neither cut refuses the pair for area. It equals what `Polygon(points)` gives for the corners (0, 0), (w, 0), (w, h) and (0, h), where w is your width, or for a square is the same as h. A rectangle is refused exactly when the width is zero or less, and a square exactly when no fraction's square is the area. The refusal holds that width or area. The square's proof uses a whole-number square root from Stet's library, which is checked on every call.
+- **Unequal areas.** Both cuts refuse two shapes for their area exactly when their areas differ. The refusal holds the exact areas and their difference.
+- **The limit.** `cut` never returns more than `max_pieces` pieces, and the limit never changes them. It fails for the limit exactly when it needs more than that. What it needs is the number of pieces that it would make with no limit, but at least one for each of a shape's triangles, which are two fewer than its corners. A cutting that couldn't finish counts as too many.
+- **The puzzle cut's limit.** `puzzle_cut` never returns more than `max_pieces` pieces, and the limit never changes them. It succeeds wherever `cut` does, with no more pieces than `cut` needs. A limit that's high enough for its pieces lets them through, unless `cut` needs more than both that limit and 10,000.
+- **Made shapes.** A made rectangle or square has exactly your shape's area, so neither cut refuses the pair for area. It's the very polygon that `Polygon(points)` gives for the corners (0, 0), (w, 0), (w, h) and (0, h). In a rectangle w is your width, and in a square w equals h. A rectangle is refused exactly when the width is zero or less, and a square exactly when no fraction's square is the area. The refusal holds that width or area. The square's proof uses a whole-number square root from Stet's library, which is checked on every call.
 - **Fractions.** Adding, subtracting, multiplying, dividing and comparing never rounds. Every fraction is in lowest terms, so `==` on fractions and points compares their values.
 - **Motions.** `apply` does exactly the shift or the half turn that it names. For every point, `then` has the effect of one motion followed by the other, and `inverse` brings it back.
-- **It ends.** `cut`, `puzzle_cut`, `rectangle_for`, `square_for`, `Polygon(points)` and `Polygon.parse` never loop forever. No index in the package is ever out of range, and it never divides by zero, unless you ask `Rational` to.
+- **It ends.** `cut`, `puzzle_cut`, `rectangle_for`, `square_for`, `Polygon(points)` and `Polygon.parse` never loop forever, though they can take many minutes. No index in the package is ever out of range, and it never divides by zero, unless you ask `Rational` to.
 
 `stet add` still counts 4 loops and 2 guards, since it doesn't run these proofs. The loops are proved to end, and the guards are on 128-bit counts.
 
@@ -158,5 +160,5 @@ Six other calls of `panic` check facts that aren't proved: that a simple outline
 - That the puzzle cut has no more pieces than `cut` returns. The proof gives that wherever `cut` returns at least a piece for each of a shape's triangles, which isn't proved.
 - That no two pieces of a puzzle cut could be joined, and that a tie goes to the largest smallest piece.
 - That a long outline is cut in seconds, which is tested on a zigzag of 6,000 corners, and that the puzzle cut takes seconds, on four figures of up to 20 corners. The other times on this page were measured by hand.
-- Reading numbers and outlines from text, printing them, and the demo with its options.
+- Reading numbers and outlines from text, as `Polygon.parse` does, printing them, the wording of refusals, and the demo with its options.
 - That a polygon's `corners` have no straight ones and start from the leftmost, so that one shape is one value.
