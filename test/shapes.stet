@@ -1,0 +1,26 @@
+// Families of shapes for the scripts.
+
+import dissect { Point, Polygon }
+
+// A zigzag with `bends` corners along each edge.
+pub fn band(bends: Size, height: Int, thickness: Int) -> Polygon {
+  lower = List.filled_by(bends, at => Point(at, at % 2 * height))
+  Polygon(lower + lower.map(corner => corner.add(Point(0, thickness))).reversed())
+}
+
+// Its teeth, its gaps and its spine are 1 wide.
+pub fn comb(teeth: Size, height: Int) -> Polygon {
+  var outline: List<Point> = [Point(0, 0), Point(2 * teeth - 1, 0)]
+  for tooth in reverse 0..teeth {
+    outline.append([Point(2 * tooth + 1, height), Point(2 * tooth, height)])
+    if tooth > 0 {
+      outline.append([Point(2 * tooth, 1), Point(2 * tooth - 1, 1)])
+    }
+  }
+
+  Polygon(outline)
+}
+
+pub fn quarter_turn(shape: Polygon) -> Polygon {
+  Polygon(shape.corners.map(corner => Point { x: corner.y.neg(), y: corner.x }))
+}
