@@ -88,16 +88,21 @@ fn without(ring: [Edge], taken: [Edge]) -> List<Ring>? {
 
 // Links edges into closed paths. Returns none if they surround a hole.
 fn trace(take edges: List<Edge>) -> List<List<Edge>>? {
-  var paths = List<List<Edge>>()
+  var paths = List<List<Edge>>(), tags = edges.map(edge => tag(edge.start))
   while edges.pop() is some(first) {
     decreases edges.size
 
-    var path: List<Edge> = [first], last = first
+    // A path can only come back to a dot that had a second way out.
+    var path: List<Edge> = [first], last = first, forks = List<Dot>()
+    _ = tags.pop()
     while last.end != first.start {
       decreases edges.size
 
-      last = edges.swap_remove(next_edge(edges, last))
-      if path.any(edge => edge.start == last.start) { return none }
+      if forks.has(last.end) { return none }
+      (at, is_fork) = next_edge(edges, tags, last)
+      if is_fork { forks.push(last.end) }
+      last = edges.swap_remove(at)
+      _ = tags.swap_remove(at)
       path.push(last)
     }
 
@@ -109,14 +114,28 @@ fn trace(take edges: List<Edge>) -> List<List<Edge>>? {
   paths
 }
 
-// Where two rings touch at a corner, the sharpest left turn stays on the same one.
-fn next_edge(edges: [Edge], last: Edge) -> Int {
-  claim 0 <= result < edges.size
+// A hash of one byte. A list of these is searched many times faster than a list of dots.
+fn tag(dot: Dot) -> u8 {
+  hash = u64.wrap(dot.x) *% 0x9e37_79b9_7f4a_7c15 +% u64.wrap(dot.y) *% 0xc2b2_ae3d_27d4_eb4f
+  u8(hash >> 56)
+}
 
-  var best: (Int, Dot)? = none
-  for at, edge in edges {
+// Returns the edge that follows `last`, and whether there was a choice. Where two rings touch at a
+// corner, the sharpest left turn stays on the same one. `tags` are those of the edges' starts.
+fn next_edge(edges: [Edge], tags: [u8], last: Edge) -> (Int, Bool) {
+  require tags.size == edges.size
+  claim 0 <= result.0 < edges.size
+
+  var best: (Int, Dot)? = none, is_fork = false, from = 0
+  while tags[from..].find(tag(last.end)) is some(skipped) {
+    decreases tags.size - from
+
+    at = from + skipped
+    from = at + 1
+    edge = edges[at]
     if edge.start != last.end { continue }
     if best is some((_, rival)) {
+      is_fork = true
       (hand, rival_hand) = (last.heading.cross(edge.heading), last.heading.cross(rival))
       is_sharper = if hand.sign() == rival_hand.sign() {
         rival.cross(edge.heading) > 0
@@ -130,7 +149,7 @@ fn next_edge(edges: [Edge], last: Edge) -> Int {
     best = (at, edge.heading)
   }
 
-  (best else panic("as many edges leave a dot as arrive at it")).0
+  ((best else panic("as many edges leave a dot as arrive at it")).0, is_fork)
 }
 
 // Joins the edges of a closed path that run straight on, and starts from its leftmost corner.

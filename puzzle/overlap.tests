@@ -63,3 +63,10 @@ test "an overlap is left out if it leaves a hole, crosses between dots, or has n
   )
   expect overlaps(ring([(0, 0), (4, 0), (4, 4), (0, 4)]), other).is_empty()
 }
+
+test "an overlap is left out if it leaves a hole that touches the outline at a corner" {
+  corners: List<(Int, Int)> = [(2, 0), (3, 2), (1, 2)]
+  first = each(0..3)
+  triangle = ring(corners[first..] + corners[..first])
+  expect overlaps(ring([(0, 0), (4, 0), (4, 4), (0, 4)]), triangle).is_empty()
+}
