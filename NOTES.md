@@ -15,6 +15,7 @@ The first seven hold for both the ordinary cut and the puzzle cut.
 7. Nothing is rounded, however large or fine my numbers are.
 8. The puzzle cut never gives me more pieces than the ordinary cut, and never fails where that succeeds.
 9. A rectangle or a square that's made for me has exactly my shape's area, and stands upright with its lower left corner at (0, 0). Cutting to it gives the very pieces that I'd get by typing its corners.
+10. With up to 100 corners in each shape and short numbers, the puzzle cut takes at most five seconds longer than the ordinary cut does under a limit of 10,000 or more, whether I get pieces or a refusal.
 
 ## Other rules
 - A corner may be repeated straight after itself, or at the end to close the outline, and may lie straight between its neighbors. Such corners are dropped. A polygon's `corners` run counterclockwise from the leftmost, and from the lowest of those if there's a tie.
@@ -27,7 +28,6 @@ The first seven hold for both the ordinary cut and the puzzle cut.
 - A piece that doesn't move has a shift by (0, 0).
 - The ordinary cut doesn't join neighboring pieces, even if they move together, so a square takes 4 pieces to become itself.
 - In a puzzle cut, no two pieces with the same motion together form a convex piece. Of the cuts that it finds with equally few pieces, it gives the one whose smallest piece is largest. Neither cut promises the fewest pieces.
-- With up to 20 corners and short numbers, the puzzle cut may take five seconds longer than the ordinary cut does under a limit of 10,000 or more.
 - A rectangle is refused only for a width of zero or less, and a square only for an area that isn't the square of a fraction. The refusal gives that width or area. A rectangle that's too thin to cut within the limit is still made.
 - In the demo, W is the argument straight after `--width`, even if it's negative. If that's one of the demo's options, W is missing, and I get the usage line. `--square` may be repeated, as `--puzzle` and `--svg` may.
 - The demo reports wrong usage first, then a fault in my outline, and then one in W.

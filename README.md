@@ -95,7 +95,7 @@ It does best on figures from squared paper, and where one shape is a triangle, a
 
 **The limit** counts the pieces that you're handed. There's one allowance: where no promise applies, and the ordinary cut needs more than both your limit and 10,000, it may give up and fail for the limit. The same two shapes give the same pieces on any machine, under any limit that lets them through.
 
-**Times.** With up to 20 corners and short numbers, it takes up to about two seconds longer than the ordinary cut does under the default limit. A lower limit doesn't make it faster. Large shapes take little longer than in the ordinary cut: 8,000 pieces of an 800-cornered ribbon take under a second either way. A shape of 10,000 corners that's only shifted or turned takes about a second, and an hourglass of 8,000 takes six.
+**Times.** With up to 100 corners in each shape and short numbers, it takes at most five seconds longer than the ordinary cut does under a limit of 10,000 or more, whether it gives pieces or a refusal. That's usually about one second, and up to three for zigzags, combs and spirals. A lower limit doesn't make it faster. Shapes of more than 120 corners take little longer than in the ordinary cut: 8,000 pieces of an 800-cornered ribbon take under a second either way. A shape of 10,000 corners that's only shifted or turned takes about a second, and an hourglass of 8,000 takes six.
 
 ## The demo
 It lists the pieces, or with `--svg` draws both shapes. This cuts a cross into a square:
@@ -123,7 +123,7 @@ The puzzle cut, in puzzle/, cuts a shape that moves whole only at its inward cor
 
 - **Layers.** If one shape is a triangle, a trapezoid or a parallelogram, it's folded into a parallelogram, and the other's parts are folded and sheared into layers of that. This keeps promises 2 to 4.
 - **Pythagoras's cut,** from the schoolbook, which keeps promise 5.
-- **A search** that lays one shape over the other, keeps what overlaps as a piece, and goes on with what's left. It stops after a fixed amount of work, and not of time. It's skipped if the shapes' proportions need more than about 16 digits.
+- **A search** that lays one shape over the other, keeps what overlaps as a piece, and goes on with what's left. It stops after a fixed amount of work, and not of time, so it gets less far with outlines that cross often. It's skipped if the shapes' proportions need more than about 16 digits.
 - **The ordinary cut.**
 
 ## What's proved
@@ -159,6 +159,6 @@ Six other calls of `panic` check facts that aren't proved: that a simple outline
 - That the pieces are as few as this page says. That includes the puzzle cut's five promises, which are tested on random shapes of each kind, at sizes and proportions of up to 30 digits.
 - That the puzzle cut has no more pieces than `cut` returns. The proof gives that wherever `cut` returns at least a piece for each of a shape's triangles, which isn't proved.
 - That no two pieces of a puzzle cut could be joined, and that a tie goes to the largest smallest piece.
-- That a long outline is cut in seconds, which is tested on a zigzag of 6,000 corners, and that the puzzle cut takes seconds, on four figures of up to 20 corners. The other times on this page were measured by hand.
+- That a long outline is cut in seconds, which is tested on a zigzag of 6,000 corners, and the puzzle cut's five seconds, on about 20 pairs of up to 100 corners, most of them zigzags, combs and saws. The other times on this page were measured by hand.
 - Reading numbers and outlines from text, as `Polygon.parse` does, printing them, the wording of refusals, and the demo with its options.
 - That a polygon's `corners` have no straight ones and start from the leftmost, so that one shape is one value.

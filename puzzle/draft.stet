@@ -1,11 +1,12 @@
 // A cut that's partly made: what has been laid, and what's left of each shape.
 
+import ./budget { Budget }
 import ./grid { Dot, Edge, Move, Ring, edge_before }
 import ./overlap { overlaps, straightened }
 
 // A stretch of a shape that's still to be laid. Its ring is in a standard position, from which
 // `home` takes it to its place. So one part fits another exactly if their rings are equal.
-pub data Part { ring: Ring, home: Move, area: F64, hash: u64 }
+pub data Part { ring: Ring, home: Move, area: F64, pieces: Size, hash: u64 }
 
 fn Part.new(ring: [Edge], home: Move) -> Part {
   corners = ring.map(edge => edge.start)
@@ -21,6 +22,7 @@ fn Part.new(ring: [Edge], home: Move) -> Part {
   Part {
     home: move.inverse().then(home),
     area: area_of(standard),
+    pieces: piece_count(standard),
     hash: hash_of(standard),
     ring: standard,
   }
@@ -101,10 +103,10 @@ pub fn Draft.parts_in(self, attempt: Attempt) -> (Frozen<Part>, Frozen<Part>) {
 }
 
 // Returns a draft for each stretch in which the two parts then overlap.
-pub fn Draft.after(self, attempt: Attempt) -> List<Draft> {
+pub fn Draft.after(self, attempt: Attempt, edit budget: Budget) -> List<Draft> {
   (source, target) = @parts_in(attempt)
   source_home = attempt.move.inverse().then(source.home)
-  overlaps(attempt.move.carry(source.ring), target.ring).map(overlap => {
+  overlaps(attempt.move.carry(source.ring), target.ring, edit budget).map(overlap => {
     var next = copy self
     next.sources.remove(attempt.source)
     next.targets.remove(attempt.target)
@@ -141,8 +143,8 @@ pub fn Draft.rank(self) -> (Int, F64) { (@pieces, -@smallest) }
 // No way of finishing the draft is likely to take fewer pieces in all than this.
 pub fn Draft.fewest_pieces(self) -> Int {
   if @sources.is_empty() { return @pieces }
-  sources = total(@sources.map(part => piece_count(part.ring)))
-  targets = total(@targets.map(part => piece_count(part.ring)))
+  sources = total(@sources.map(part => part.pieces))
+  targets = total(@targets.map(part => part.pieces))
   @pieces + max(2, max(sources, targets))
 }
 
@@ -165,10 +167,10 @@ pub fn Draft.key(self) -> u64 {
 
 // How hard the rest looks. Corners count for most, since each has to end up in a piece.
 pub fn Draft.difficulty(self, whole_area: F64) -> F64 {
-  corners =
-    total(@sources.map(part => part.ring.size)) + total(@targets.map(part => part.ring.size))
-  F64(corners) + 2.0 * @area_left() / whole_area
+  F64(corner_count(@sources) + corner_count(@targets)) + 2.0 * @area_left() / whole_area
 }
+
+fn corner_count(parts: [Frozen<Part>]) -> Size { total(parts.map(part => part.ring.size)) }
 
 pub fn Draft.area_left(self) -> F64 {
   var area = 0.0
@@ -177,8 +179,10 @@ pub fn Draft.area_left(self) -> F64 {
 }
 
 // Returns the moves that bring two corners together, or the middles of two edges. Those that make
-// the most corners and edges meet come first.
-pub fn Draft.attempts(self) -> List<Attempt> {
+// the most corners and edges meet come first. It returns nothing if the budget runs out.
+pub fn Draft.attempts(self, edit budget: Budget) -> List<Attempt> {
+  if not budget.pay(12 * i128(corner_count(@sources)) * corner_count(@targets)) { return [] }
+
   var votes = Map<Attempt, i128>()
   for source, one in @sources {
     for target, other in @targets {

@@ -1,19 +1,27 @@
 // Lays one ring over another, to find where they overlap and what's left of each.
 
+import ./budget { Budget }
 import ./grid { Dot, Edge, Ring, edge_before }
 
 // A ring that lies in both, and the rings that are left of each without it.
 pub data Overlap { common: Ring, first: List<Ring>, second: List<Ring> }
 
 // Returns each separate stretch in which two rings overlap. It leaves out those that the search
-// can't use, because a corner would be off the grid or a remainder would have a hole.
-pub fn overlaps(first: [Edge], second: [Edge]) -> List<Overlap> {
+// can't use, because a corner would be off the grid or a remainder would have a hole. It stops
+// early if the budget runs out.
+pub fn overlaps(first: [Edge], second: [Edge], edit budget: Budget) -> List<Overlap> {
   ones = cut_by(first, second) else return []
   others = cut_by(second, first) else return []
 
+  // Two zigzags can cross thousands of times, so the cost goes by the edges once they're cut.
+  (corners, edges) = (i128(first.size) + second.size, i128(ones.size) + others.size)
+  if not budget.pay(i128(ones.size) * others.size + 10 * edges) { return [] }
   var border = ones.filter(edge => others.has(edge) or runs_inside(edge, others))
   border.append(others.filter(edge => runs_inside(edge, ones)))
   (trace(border) else []).filter_map(common => {
+    // Each stretch has its own remainders of both rings. This pays for tracing them, and for the
+    // search to pair up their dents. The weights were measured.
+    if not budget.pay(3 * edges + edges * edges / 1_000 + corners * corners / 32) { return none }
     some(Overlap {
       common: straightened(common),
       first: try without(ones, common),

@@ -26,6 +26,11 @@ fn random_ring(edit rng: random.Rng) -> Ring {
 
 fn on_grid(cells: Int?) -> Int { (cells else panic("it's small")) * 144_403_552_893_600 }
 
+fn all_overlaps(first: [Edge], second: [Edge]) -> List<Overlap> {
+  var budget = Budget(1_000_000_000)
+  overlaps(first, second, edit budget)
+}
+
 fn fills(whole: [Edge], rings: [Ring]) -> Bool {
   rings.all(each => polygon(each).corners.size == each.size)
     and plainly_tiles(polygon(whole), rings.flat_map(each => convex_parts(polygon(each).corners)))
@@ -36,7 +41,7 @@ test "an overlap and what's left make up each ring" (seed: u32) {
   (first, other) = (random_ring(edit rng), random_ring(edit rng))
   (start, end) = (other[rng.below(other.size)].start, first[rng.below(first.size)].start)
   second = Move.between(start, end, turns: rng.below(2) == 0).carry(other)
-  for overlap in overlaps(first, second) {
+  for overlap in all_overlaps(first, second) {
     expect fills(first, overlap.first + [overlap.common])
     expect fills(second, overlap.second + [overlap.common])
   }
@@ -44,13 +49,29 @@ test "an overlap and what's left make up each ring" (seed: u32) {
 
 test "a bar across both arms of a U overlaps it twice" {
   letter = ring([(0, 0), (3, 0), (3, 3), (2, 3), (2, 1), (1, 1), (1, 3), (0, 3)])
-  found = overlaps(letter, ring([(0, 2), (3, 2), (3, 3), (0, 3)]))
+  found = all_overlaps(letter, ring([(0, 2), (3, 2), (3, 3), (0, 3)]))
   expect found.map(overlap => overlap.common[0].start).sorted() == [Dot(0, 2), Dot(2, 2)]
+}
+
+test "a budget that runs out loses overlaps, and doesn't change the others" {
+  letter = ring([(0, 0), (3, 0), (3, 3), (2, 3), (2, 1), (1, 1), (1, 3), (0, 3)])
+  bar = ring([(0, 2), (3, 2), (3, 3), (0, 3)])
+  var counts = Set<Int>()
+  for steps in 0..1_000 by 10 {
+    var budget = Budget(steps)
+    found = overlaps(letter, bar, edit budget)
+    expect found == all_overlaps(letter, bar).first_items(found.size)
+    expect found.size == 2 or budget.steps == 0
+    counts.add(found.size)
+  }
+
+  expect counts.keys() == [0, 1, 2]
 }
 
 test "remainders that touch at a corner are separate rings" {
   triangle = ring([(0, 0), (4, 0), (2, 4)])
-  [overlap] = overlaps(ring([(0, 0), (4, 0), (4, 4), (0, 4)]), triangle) else panic("there's one")
+  [overlap] =
+    all_overlaps(ring([(0, 0), (4, 0), (4, 4), (0, 4)]), triangle) else panic("there's one")
   expect overlap.common == triangle and overlap.first.size == 2 and overlap.second.is_empty()
 }
 
@@ -61,12 +82,12 @@ test "an overlap is left out if it leaves a hole, crosses between dots, or has n
     ring([(0, 0), (7, 0), (0, 1)]),
     ring([(4, 0), (8, 0), (4, 4)]),
   )
-  expect overlaps(ring([(0, 0), (4, 0), (4, 4), (0, 4)]), other).is_empty()
+  expect all_overlaps(ring([(0, 0), (4, 0), (4, 4), (0, 4)]), other).is_empty()
 }
 
 test "an overlap is left out if it leaves a hole that touches the outline at a corner" {
   corners: List<(Int, Int)> = [(2, 0), (3, 2), (1, 2)]
   first = each(0..3)
   triangle = ring(corners[first..] + corners[..first])
-  expect overlaps(ring([(0, 0), (4, 0), (4, 4), (0, 4)]), triangle).is_empty()
+  expect all_overlaps(ring([(0, 0), (4, 0), (4, 4), (0, 4)]), triangle).is_empty()
 }

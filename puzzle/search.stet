@@ -3,14 +3,19 @@
 
 import ../cutting/steps { Fragment }
 import ../geometry/point { Point }
+import ./budget { Budget }
 import ./draft { Draft }
 import ./frame { Frame }
 import ./joining { joined }
 import ./pieces { keep_better }
 
 // Effort is counted in pairs of edges that are compared, and not in time, so that every machine
-// finds the same cut. This much takes under a second.
+// finds the same cut. This much takes most figures about a second.
 pub const full_effort = 6_000_000
+
+// Effort leaves out the crossings, which make a pair of zigzags hundreds of times slower. So the
+// search also stops after this many of a Budget's steps, which take two or three seconds.
+const most_steps = 80_000_000
 
 // Beyond either of these, the effort would run out before any draft was finished.
 const most_corners = 120
@@ -34,6 +39,7 @@ type Search {
   // Drafts that would take more pieces than this are dropped.
   bound: Int,
   effort: Size,
+  budget: Budget = Budget(most_steps),
   // The drafts that have each number of pieces, with the easiest last.
   queues: Map<Int, List<Queued>> = Map(),
   // The best rank that's been seen with each key.
@@ -68,7 +74,7 @@ pub fn searched(first: [Point], second: [Point], known: Int?, effort: Size) -> L
 fn Search.run(edit self, start: Draft, attempts: Size) {
   @seen.clear()
   @extend(start, first_attempts)
-  while @effort > 0 and @queues.any((_, queue) => queue.size > 0) {
+  while not @is_spent() and @queues.any((_, queue) => queue.size > 0) {
     decreases @effort
 
     @spend(1)
@@ -84,16 +90,21 @@ fn Search.run(edit self, start: Draft, attempts: Size) {
 fn Search.extend(edit self, draft: Draft, count: Size) {
   claim @effort <= old @effort
 
-  if @effort == 0 or draft.fewest_pieces() > @bound { return }
-  attempts = draft.attempts()
+  if @is_spent() or draft.fewest_pieces() > @bound { return }
+  attempts = draft.attempts(edit @budget)
   @spend(4 * attempts.size)
+
+  // Half of the steps are kept for finishing the drafts that this makes.
+  kept = @budget.steps / 2
   for attempt in attempts.first_items(count) {
-    if @effort == 0 { return }
+    if @is_spent() or @budget.steps < kept { return }
     (source, target) = draft.parts_in(attempt)
     @spend(20 + i128(source.ring.size) * target.ring.size)
-    for next in take draft.after(attempt) { @offer(next) }
+    for next in take draft.after(attempt, edit @budget) { @offer(next) }
   }
 }
+
+fn Search.is_spent(self) -> Bool { @effort == 0 or @budget.steps == 0 }
 
 fn Search.spend(edit self, work: i128) {
   require work >= 0

@@ -1,6 +1,6 @@
 // Families of shapes for the scripts.
 
-import dissect { Point, Polygon }
+import dissect { Point, Polygon, Rational }
 
 // A zigzag with `bends` corners along each edge.
 pub fn band(bends: Size, height: Int, thickness: Int) -> Polygon {
@@ -19,6 +19,22 @@ pub fn comb(teeth: Size, height: Int) -> Polygon {
   }
 
   Polygon(outline)
+}
+
+// A strip that's 1 wide, and winds outward with gaps that are 1 wide.
+pub fn spiral(arms: Size) -> Polygon {
+  var left: List<Point> = [Point(0, 1).half()], right: List<Point> = [Point(0, -1).half()]
+  var end = Point(0, 0), heading = Point(1, 0)
+  for arm in 0..arms {
+    end = end.add(heading.times(Rational(arm / 2 * 2 + 2)))
+    next = Point { x: heading.y.neg(), y: heading.x }
+    aside = (if arm + 1 < arms { next.sub(heading) } else { next }).half()
+    left.push(end.add(aside))
+    right.push(end.sub(aside))
+    heading = next
+  }
+
+  Polygon(left + right.reversed())
 }
 
 pub fn quarter_turn(shape: Polygon) -> Polygon {

@@ -4,8 +4,8 @@ import dissect { Polygon, TooManyPieces }
 import tasks
 import ./model { plainly_dissects }
 
-// `stet test` builds a script to run about three times slower than `stet build` does.
-const patience = 15s
+// `stet test` builds a script to run up to four times slower than `stet build` does.
+const patience = 20s
 
 // The pieces that each cut takes, or none if it's refused for the default limit.
 pub data Counts { ordinary: Size?, puzzle: Size? }
@@ -19,7 +19,8 @@ pub fn count_in_time(name: Str, first: Polygon, second: Polygon) -> Counts {
     some(dissect.puzzle_cut(first, second)) catch TooManyPieces(_) { none }
   })
 
-  Console.print("{name}: {found?.size else 0} pieces in {Clock.monotonic() - middle}")
+  answer = if found is some(pieces) { "{pieces.size} pieces" } else { "refused" }
+  Console.print("{name}: {answer} in {Clock.monotonic() - middle}")
   if found is some(pieces) and not plainly_dissects(pieces, first, second) {
     panic("the plain model rejects the {name}")
   }

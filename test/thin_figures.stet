@@ -1,0 +1,14 @@
+// Figures that cross often, and that the search still has to find few pieces for.
+
+import dissect { Rational, rectangle_for }
+import ./shapes { band, quarter_turn, spiral }
+import ./timing { count_in_time }
+
+fn main() {
+  (steep, long) = (band(10, 9, 3), band(50, 1, 1))
+  count_in_time("steep band", steep, rectangle_for(steep, Rational(5))).check_at_most(28)
+  count_in_time("long band", long, rectangle_for(long, Rational(49))).check_at_most(50)
+
+  // Its first moves alone would use up the budget.
+  count_in_time("spiral", quarter_turn(spiral(24)), spiral(24)).check_at_most(31)
+}
