@@ -1,6 +1,7 @@
 // Families of shapes for the scripts.
 
 import dissect { Point, Polygon, Rational }
+import math { tau }
 
 // A zigzag with `bends` corners along each edge.
 pub fn band(bends: Size, height: Int, thickness: Int) -> Polygon {
@@ -35,6 +36,20 @@ pub fn spiral(arms: Size) -> Polygon {
   }
 
   Polygon(left + right.reversed())
+}
+
+pub fn circle(corners: Size) -> Polygon { curve(corners, angle => (angle.cos(), angle.sin())) }
+
+// Has its corners at equal steps of the angle, to three decimal places.
+pub fn curve(corners: Size, place: fn(F64) -> (F64, F64)) -> Polygon {
+  Polygon(List.filled_by(corners, at => {
+    (x, y) = place(tau * F64(at) / F64(corners))
+    Point { x: rounded(x), y: rounded(y) }
+  }))
+}
+
+fn rounded(number: F64) -> Rational {
+  Rational((number * 1_000.0).round().to_int() else panic("it's small"), 1_000)
 }
 
 pub fn quarter_turn(shape: Polygon) -> Polygon {

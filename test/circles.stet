@@ -1,0 +1,25 @@
+// A circle of n corners takes at most 5n pieces to become its rectangle of width 1, 2 or 3.
+
+import dissect { Rational, rectangle_for }
+import ./shapes { circle }
+import ./timing { count_in_time }
+
+pub fn check_circle(corners: Size, width: Int, most: Int) {
+  shape = circle(corners)
+  rectangle = rectangle_for(shape, Rational(width))
+  count_in_time("circle of {corners} to width {width}", shape, rectangle).check_at_most(most)
+  count_in_time("circle of {corners} from width {width}", rectangle, shape).check_at_most(most)
+}
+
+fn main() {
+  check_circle(19, width: 2, most: 95)
+  check_circle(24, width: 2, most: 78)
+  check_circle(25, width: 2, most: 125)
+  check_circle(36, width: 2, most: 180)
+  check_circle(99, width: 1, most: 495)
+  check_circle(100, width: 3, most: 500)
+
+  if dissect.cut(circle(25), rectangle_for(circle(25), Rational(2))).size != 389 {
+    panic("the ordinary cut takes 389 pieces")
+  }
+}
