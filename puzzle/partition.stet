@@ -12,20 +12,28 @@ const few_corners = 24
 pub fn convex_parts(outline: [Point]) -> List<List<Point>> {
   claim result.size <= outline.size - 2
 
+  parts = split_up(outline, part => best_split(part))
+  if parts.size > outline.size - 2 { panic("an outline has three corners that aren't dents") }
+  parts
+}
+
+// Makes every cut parallel to `direction`, so a dent may take two.
+pub fn convex_parts_along(outline: [Point], direction: Point) -> List<List<Point>> {
+  split_up(outline, part => split_along(part, direction))
+}
+
+// Splits the outline, and then its parts, for as long as `halves` finds a cut.
+fn split_up(
+  outline: [Point],
+  halves: fn([Point]) -> (List<Point>, List<Point>)?,
+) -> List<List<Point>> {
   var parts = List<List<Point>>(), pending: List<List<Point>> = [outline]
   for _ in 0..2 * outline.size {
     part = pending.pop() else break
-    if best_split(part) is some((one, other)) {
-      pending.append([one, other])
-    } else {
-      parts.push(part)
-    }
+    if halves(part) is some((one, other)) { pending.append([one, other]) } else { parts.push(part) }
   }
 
-  if not pending.is_empty() or parts.size > outline.size - 2 {
-    panic("an outline has three corners that aren't dents")
-  }
-
+  if not pending.is_empty() { panic("an outline has fewer parts than corners") }
   parts
 }
 
@@ -37,15 +45,13 @@ pub fn dents(outline: [Point]) -> List<Int> {
 
 // Returns the two parts that have the fewest dents left, and then the most even areas.
 fn best_split(outline: [Point]) -> (List<Point>, List<Point>)? {
-  all = dents(outline)
   if outline.size > few_corners {
-    // A cut from the middle tends to halve the work that's left.
-    ring = starting_at(outline, try all.get(all.size / 2))
+    ring = try from_middle_dent(outline)
     return split(ring, ring[0].sub(ring[ring.size - 1]))
   }
 
   var best: ((List<Point>, List<Point>), Int, Rational)? = none
-  for at in all {
+  for at in dents(outline) {
     ring = starting_at(outline, at)
     for direction in ways_out_of_dent(ring) {
       (one, other) = split(ring, direction)
@@ -61,6 +67,21 @@ fn best_split(outline: [Point]) -> (List<Point>, List<Point>)? {
   }
 
   (try best).0
+}
+
+// Cuts from a dent along `direction`, or against it if that doesn't lead inside.
+fn split_along(outline: [Point], direction: Point) -> (List<Point>, List<Point>)? {
+  ring = try from_middle_dent(outline)
+  [dent, next, .., previous] = ring else panic("an outline has three corners")
+  ahead = dent.add(direction)
+  leads_inside = turn(previous, dent, ahead) > 0 or turn(dent, next, ahead) > 0
+  split(ring, if leads_inside { direction } else { direction.neg() })
+}
+
+// A cut from the middle tends to halve the work that's left.
+fn from_middle_dent(outline: [Point]) -> List<Point>? {
+  all = dents(outline)
+  starting_at(outline, try all.get(all.size / 2))
 }
 
 // The cuts that leave no dent at the first corner: those that carry on one of its sides, and those
