@@ -90,8 +90,16 @@ For other shapes it searches, and doesn't promise the fewest pieces. Of the cuts
 | A cross, to a square | 38 | 6 |
 | A five-pointed star, to a rectangle | 69 | 7 |
 | An irregular heptagon, to a rectangle | 52 | 17 |
+| A circle of 25 corners, to a rectangle | 389 | 73 |
+| A circle of 100 corners, to a rectangle | 2,607 | 348 |
 
-It does best on figures from squared paper, and where one shape is a triangle, a trapezoid or a parallelogram. Two irregular shapes with unrelated numbers, a shape with more than about 100 corners, or a needle may take about as many pieces as in the ordinary cut.
+It does best on figures from squared paper, and where one shape is a triangle, a trapezoid or a parallelogram. A circle of radius 1 with n corners, from 3 to 100 and written to three decimal places, takes at most 5n pieces to or from its upright rectangle of width 1, 2 or 3. Other rounded shapes, such as an oval, an egg or a crescent, take about 3 to 8 for each corner.
+
+**Where the gain ends.** Unless a promise applies, these may take about as many pieces as in the ordinary cut:
+
+- Two shapes of which neither is a triangle, a trapezoid or a parallelogram, if they're round or jagged, have unrelated numbers, or have more than 120 corners between them. A circle and an oval are such a pair, and so are a zigzag and its quarter turn.
+- A shape of more than 120 corners, such as a long ribbon. There it does no more than join the ordinary cut's pieces, so one corner more can cost many times the pieces.
+- A needle, or any other pair that would still take more than about 1,000 pieces.
 
 **The limit** counts the pieces that you're handed. There's one allowance: where no promise applies, and the ordinary cut needs more than both your limit and 10,000, it may give up and fail for the limit. The same two shapes give the same pieces on any machine, under any limit that lets them through.
 
@@ -124,6 +132,7 @@ The puzzle cut, in puzzle/, cuts a shape that moves whole only at its inward cor
 - **Layers.** If one shape is a triangle, a trapezoid or a parallelogram, it's folded into a parallelogram, and the other's parts are folded and sheared into layers of that. This keeps promises 2 to 4.
 - **Pythagoras's cut,** from the schoolbook, which keeps promise 5.
 - **A search** that lays one shape over the other, keeps what overlaps as a piece, and goes on with what's left. It stops after a fixed amount of work, and not of time, so it gets less far with outlines that cross often. It's skipped if the shapes' proportions need more than about 16 digits.
+- **Slices.** These are layers too, for shapes of up to 120 corners, where plain layers stop at 24. The shape is sliced through its corners, parallel to the layers, so each slice takes only a few pieces. This is what helps a round shape.
 - **The ordinary cut.**
 
 ## What's proved
@@ -156,9 +165,9 @@ Six other calls of `panic` check facts that aren't proved: that a simple outline
 
 ## What's only tested
 - That none of those panics happens, so that shapes of equal area do get a dissection, unless it has too many pieces. A slow, plain model in test/model.stet judges the answers for random shapes, including slanted ones with negative and fractional corners, and for three cuts of up to 8,000 pieces.
-- That the pieces are as few as this page says. That includes the puzzle cut's five promises, which are tested on random shapes of each kind, at sizes and proportions of up to 30 digits.
+- That the pieces are as few as this page says. That includes the puzzle cut's five promises, which are tested on random shapes of each kind, at sizes and proportions of up to 30 digits. A circle's 5n is tested on a sample, and slow/every_circle.stet tries them all.
 - That the puzzle cut has no more pieces than `cut` returns. The proof gives that wherever `cut` returns at least a piece for each of a shape's triangles, which isn't proved.
 - That no two pieces of a puzzle cut could be joined, and that a tie goes to the largest smallest piece.
-- That a long outline is cut in seconds, which is tested on a zigzag of 6,000 corners, and the puzzle cut's five seconds, on about 20 pairs of up to 100 corners, most of them zigzags, combs and saws. The other times on this page were measured by hand.
+- That a long outline is cut in seconds, which is tested on a zigzag of 6,000 corners, and the puzzle cut's five seconds, on about 60 pairs of up to 100 corners, most of them jagged or round. The other times on this page were measured by hand.
 - Reading numbers and outlines from text, as `Polygon.parse` does, printing them, the wording of refusals, and the demo with its options.
 - That a polygon's `corners` have no straight ones and start from the leftmost, so that one shape is one value.

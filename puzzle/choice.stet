@@ -4,7 +4,7 @@ import ../cutting/overlay { fewest_fragments, pieces_needed }
 import ../cutting/steps { Fragment, NoRoom }
 import ../geometry/polygon { Polygon }
 import ./joining { joined }
-import ./layers { layered }
+import ./layers { layered, sliced }
 import ./pieces { keep_better, undone }
 import ./pythagoras { squares_into_one }
 import ./search { searched }
@@ -56,5 +56,7 @@ fn found_cut(first: Polygon, second: Polygon, effort: Size) -> List<Fragment>? {
     keep_better(edit best, joined(cut))
   }
 
+  if sliced(first, second) is some(cut) { keep_better(edit best, joined(cut)) }
+  if sliced(second, first) is some(cut) { keep_better(edit best, joined(undone(cut))) }
   best
 }

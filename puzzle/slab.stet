@@ -12,9 +12,6 @@ import ./joining { joined }
 import ./partition { starting_at }
 import ./pieces { keep_better }
 
-// A way that takes more pieces than this is left to the ordinary cut, which is faster.
-pub const room = 60
-
 // A parallelogram, by its two sides from one corner, and the fragments that fill it.
 pub data Slab { corner: Point, along: Point, up: Point, fragments: List<Fragment> }
 
@@ -73,13 +70,15 @@ pub fn strides(origin: Point, direction: Point, stride: Point) -> Gauge {
 data Way { start: Slab, sides: List<Point>, cost: Rational }
 
 // Cuts a block into the parallelogram that has these sides and this center. It tries every way that
-// takes a single shear, and as many of the most promising others as `tries` says.
+// takes a single shear, and as many of the most promising others as `tries` says. It gives up
+// on a way that takes more pieces than `room`.
 pub fn reshape(
   block: [Point],
   center: Point,
   along: Point,
   up: Point,
   tries: Size,
+  room: Size,
 ) -> List<Fragment>? {
   var ways = List<Way>()
   for slab in folds(block) {
@@ -97,7 +96,7 @@ pub fn reshape(
     if way.sides.size > 1 and best is some(fragments) and fragments.size <= 3 { break }
 
     var slabs: List<Slab> = [way.start]
-    for side in way.sides { slabs = slabs.flat_map(slab => slab.sheared(side)) }
+    for side in way.sides { slabs = slabs.flat_map(slab => slab.sheared(side, room)) }
     for slab in slabs {
       shift = Motion.shift(center.sub(slab.corner.add(slab.along.add(slab.up).half())))
       keep_better(edit best, slab.fragments.map(fragment => fragment.moved(shift)))
@@ -135,7 +134,7 @@ fn Slab.way(self, sides: [Point]) -> Way {
 
 // Returns the slabs whose sides are `side` or its opposite, and then this one's `along`. There are
 // two, since either the bottom or the top can stay where it is.
-fn Slab.sheared(self, side: Point) -> List<Slab> {
+fn Slab.sheared(self, side: Point, room: Size) -> List<Slab> {
   up = if @along.cross(side) == @along.cross(@up) { side } else { side.neg() }
   if up == @up { return [Slab { ..self, along: up, up: @along }] }
 
