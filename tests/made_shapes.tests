@@ -81,6 +81,7 @@ test "a shape has the square that I'd type, and one of twice its area has none" 
 
   area = side.mul(side).mul(Rational(2))
   expect square_for(with_area(shape, area)) fails IrrationalSide { area }
+  expect "{IrrationalSide { area }}".ends_with("which you can type instead")
 }
 
 test "a square whose side isn't a fraction is refused, however near it comes to one" {
@@ -89,7 +90,7 @@ test "a square whose side isn't a fraction is refused, however near it comes to 
   expect square_for(shape) fails IrrationalSide { area }
   message = "{square_for(shape).corners}" catch e { "{e}" }
   expect message
-    == "an upright square of area {area} can't be made exactly, since its side isn't a whole number or a fraction"
+    == "an upright square of area {area} can't be made exactly, since its side isn't a whole number or a fraction; some areas have a slanted square with exact corners, which you can type instead"
 }
 
 test "the README's made shapes print what it says" {
