@@ -1,7 +1,7 @@
 # Notes
 
 ## Open questions
-- An upright square of area 2 or 5 has a side that no fraction gives, and nothing may be rounded. So the square is refused unless the area is the square of a fraction. Some of those areas do have a slanted square with exact corners, as the cross of five squares has `0,0 2,1 1,3 -1,2`. You asked for upright ones, so that still has to be typed. Would you like it made for you?
+None.
 
 ## Rules that must always hold
 The first seven hold for both the ordinary cut and the puzzle cut.
@@ -29,6 +29,6 @@ The first seven hold for both the ordinary cut and the puzzle cut.
 - The ordinary cut doesn't join neighboring pieces, even if they move together, so a square takes 4 pieces to become itself.
 - In a puzzle cut, no two pieces with the same motion together form a convex piece. Of the cuts that it finds with equally few pieces, it gives the one whose smallest piece is largest. Neither cut promises the fewest pieces.
 - A circle of n corners, from 3 to 100 and written to three decimal places, takes at most 5n pieces in the puzzle cut to or from its upright rectangle of width 1, 2 or 3.
-- A rectangle is refused only for a width of zero or less, and a square only for an area that isn't the square of a fraction. The refusal gives that width or area. A rectangle that's too thin to cut within the limit is still made.
+- A rectangle is refused only for a width of zero or less, and a square only for an area that isn't the square of a fraction. The refusal gives that width or area, and a square's says that some areas have a slanted square. That one is typed, and never made for me. A rectangle that's too thin to cut within the limit is still made.
 - In the demo, W is the argument straight after `--width`, even if it's negative. If that's one of the demo's options, W is missing, and I get the usage line. `--square` may be repeated, as `--puzzle` and `--svg` may.
 - The demo reports wrong usage first, then a fault in my outline, and then one in W.

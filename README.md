@@ -51,7 +51,7 @@ That prints:
 
 Each stands upright, with its lower left corner at (0, 0), wherever your shape lies. It's a polygon like any other, so either cut takes it, as the first shape or the second.
 
-Every shape has a rectangle of every width above zero. But nothing is rounded, so a square can only be made if the area is the square of a fraction, as 4 and 9/4 are. An area of 2 or 5 is refused. Some such areas have a slanted square, like the cross's in [The demo](#the-demo), whose corners you can type.
+Every shape has a rectangle of every width above zero. But nothing is rounded, so a square can only be made if the area is the square of a fraction, as 4 and 9/4 are. An area of 2 or 5 is refused. Some such areas have a slanted square, like the cross's in [The demo](#the-demo), whose corners you can type. The refusal says so, whatever the area.
 
 ## The puzzle cut
 `cut`, the ordinary cut, follows one method for all shapes. `puzzle_cut` looks for few pieces instead:

@@ -78,7 +78,7 @@ WidthNotPositive is Shown {
 
 IrrationalSide is Shown {
   fn text(self) -> LogLine {
-    "an upright square of area {in_full(@area)} can't be made exactly, since its side isn't a whole number or a fraction"
+    "an upright square of area {in_full(@area)} can't be made exactly, since its side isn't a whole number or a fraction; some areas have a slanted square with exact corners, which you can type instead"
   }
 }
 
