@@ -125,7 +125,7 @@ In the ordinary cut, both shapes are triangulated. Each triangle becomes a paral
 
 It doesn't find the fewest pieces. The cross above takes 38, where a clever hand needs 4, and a very thin or very small part takes many more.
 
-With short numbers, 8,000 pieces take one to ten seconds. Shapes with few corners are at the slow end, since they're cut in up to 25 ways to find the best. Long decimals, or many different denominators, make the work several times slower. The limit is on pieces and not on time: an outline of 10,000 corners can take a minute or two, even to be refused, and so can a needle whose length has thousands of digits.
+With short numbers, 8,000 pieces take one to ten seconds. Shapes with few corners are at the slow end, since they're cut in up to 25 ways to find the best. Long decimals, or many different denominators, make the work several times slower. The limit is on pieces and not on time: an outline of 10,000 corners can take several minutes, even to be refused, and twice the corners can take four times as long. A needle whose length has thousands of digits can take minutes too.
 
 The puzzle cut, in puzzle/, cuts a shape that moves whole only at its inward corners. For any other, it keeps the best of these, with neighbors that move together joined:
 
