@@ -93,7 +93,7 @@ For other shapes it searches, and doesn't promise the fewest pieces. Of the cuts
 | A circle of 25 corners, to a rectangle | 389 | 73 |
 | A circle of 100 corners, to a rectangle | 2,607 | 348 |
 
-It does best on figures from squared paper, and where one shape is a triangle, a trapezoid or a parallelogram. A circle of radius 1 with n corners, from 3 to 100 and written to three decimal places, takes at most 5n pieces to or from its upright rectangle of width 1, 2 or 3. Other rounded shapes, such as an oval, an egg or a crescent, take about 3 to 8 for each corner.
+It does best on figures from squared paper, and where one shape is a triangle, a trapezoid or a parallelogram. A circle of radius 1 with n corners, from 3 to 100 and written to three decimal places, takes at most 5n pieces to or from its upright rectangle of width 1, 2 or 3. Other rounded shapes, such as an oval, an egg or a crescent, take about 3 to 8 for each corner, if the rectangle is roughly their size.
 
 **Where the gain ends.** Unless a promise applies, these may take about as many pieces as in the ordinary cut:
 

@@ -19,6 +19,10 @@ fn main() {
   check_circle(99, width: 1, most: 495)
   check_circle(100, width: 3, most: 500)
 
+  // These are in the README's table.
+  check_circle(25, width: 2, most: 73)
+  check_circle(100, width: 2, most: 348)
+
   if dissect.cut(circle(25), rectangle_for(circle(25), Rational(2))).size != 389 {
     panic("the ordinary cut takes 389 pieces")
   }
