@@ -18,17 +18,10 @@ The first seven hold for both the ordinary cut and the puzzle cut.
 10. With up to 100 corners in each shape and short numbers, the puzzle cut takes at most five seconds longer than the ordinary cut does under a limit of 10,000 or more, whether I get pieces or a refusal.
 
 ## Other rules
-- A corner may be repeated straight after itself, or at the end to close the outline, and may lie straight between its neighbors. Such corners are dropped. A polygon's `corners` run counterclockwise from the leftmost, and from the lowest of those if there's a tie.
+- A corner may be repeated straight after itself, or at the end to close the outline, and may lie straight between its neighbors. Such corners are dropped, and a polygon's `corners` run counterclockwise from the leftmost, or the lowest of those. So how an outline was written never changes the pieces.
 - An outline whose corners are all in line is refused as not simple. A polygon can't have holes.
-- The caller chooses the limit, which is 10,000 by default. It bounds pieces, not time.
-- The puzzle cut's limit counts the pieces that I'm handed. It may give up and fail for the limit only where none of its five promises applies, and the ordinary cut needs more than both my limit and 10,000.
-- Unequal areas are reported before the piece limit, whatever the limit is.
+- Faults are reported in this order: wrong usage of the demo, a fault in my outline, one in the width W, unequal areas, and last the piece limit, whatever that is.
 - A refusal's message gives its numbers in full, however long they are. A word that isn't a point is quoted, and cut short after 1,000 bytes.
-- The same two shapes always give the same pieces, on any machine, however their outlines were written, and under any limit that lets them through.
 - A piece that doesn't move has a shift by (0, 0).
 - The ordinary cut doesn't join neighboring pieces, even if they move together, so a square takes 4 pieces to become itself.
-- In a puzzle cut, no two pieces with the same motion together form a convex piece. Of the cuts that it finds with equally few pieces, it gives the one whose smallest piece is largest. Neither cut promises the fewest pieces.
-- A circle of n corners, from 3 to 100 and written to three decimal places, takes at most 5n pieces in the puzzle cut to or from its upright rectangle of width 1, 2 or 3.
-- A rectangle is refused only for a width of zero or less, and a square only for an area that isn't the square of a fraction. The refusal gives that width or area, and a square's says that some areas have a slanted square. That one is typed, and never made for me. A rectangle that's too thin to cut within the limit is still made.
 - In the demo, W is the argument straight after `--width`, even if it's negative. If that's one of the demo's options, W is missing, and I get the usage line. `--square` may be repeated, as `--puzzle` and `--svg` may.
-- The demo reports wrong usage first, then a fault in my outline, and then one in W.
