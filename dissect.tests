@@ -164,3 +164,13 @@ test "the README's example prints what it says" {
     == "[(2, 0), (4, 0), (5/2, 1), (2, 1)]: shift by (3, 0)"
   expect piece_count(cross, "0,0 2,1 1,3 -1,2") == 38
 }
+
+test "the figures in the README's table take as many pieces as it says" {
+  expect piece_count("0,2 1,2 1,0 2,0 2,2 3,2 3,3 0,3", "0,0 2,1 1,3 -1,2") == 39
+
+  star = Polygon.parse("2,0 5,2 8,0 7,4 10,6 6,6 5,10 4,6 0,6 3,4")
+  expect cut(star, rectangle_for(star, Rational(6))).size == 69
+
+  heptagon = Polygon.parse("0,0 5,-1 9,2 8,6 5,8 1,7 -2,3")
+  expect cut(heptagon, rectangle_for(heptagon, Rational(7))).size == 52
+}

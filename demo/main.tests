@@ -14,6 +14,18 @@ test "--puzzle chooses the puzzle cut, for the list and for the picture" with sc
   })
 }
 
+test "the list gives each piece's number, its two places and its motion" with scenarios {
+  stdout = """
+    1. [(0, 0), (4, 0), (4, 2), (1, 2)] to [(0, 0), (4, 0), (4, 2), (1, 2)]: shift by (0, 0)
+    2. [(4, 0), (5, 2), (4, 2)] to [(0, 0), (1, 2), (0, 2)]: shift by (-4, 0)
+
+    """
+  scenarios.run(main, autostart: false, () => {
+    expect run_command("--puzzle --width 4 {parallelogram}")
+      == CommandResult { exit_code: 0, stdout }
+  })
+}
+
 test "--width gives the pieces of the typed rectangle, wherever it stands" with scenarios {
   scenarios.run(main, autostart: false, () => {
     typed = run_command("--puzzle {shapes}")

@@ -42,6 +42,13 @@ test "a refusal says where the fault is" {
   expect Polygon.parse("0,0 1;0 0,1") fails :not_a_point("1;0")
 }
 
+test "a word that isn't a point is quoted, and cut short after 1,000 letters" {
+  word = "x".repeat(1_000)
+  (extra, ending) = each(("", ""), ("x", "..."))
+  message = "{Polygon.parse("0,0 {word}{extra} 0,1").area()}" catch e { "{e}" }
+  expect message == "\"{word}{ending}\" isn't a point, such as 3,-1/2 or 0.25,4"
+}
+
 test "every outline of 3 to 5 corners on a small grid is judged as a plain model judges it" {
   count = each(3, 4, 5)
   for code in 0..9.pow(count) {

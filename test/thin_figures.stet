@@ -1,7 +1,7 @@
 // Figures that cross often, and that the search still has to find few pieces for.
 
 import dissect { Rational, rectangle_for }
-import ./shapes { band, quarter_turn, spiral }
+import ./shapes { band, comb, quarter_turn, spiral }
 import ./timing { count_in_time }
 
 fn main() {
@@ -11,4 +11,9 @@ fn main() {
 
   // Its first moves alone would use up the budget.
   count_in_time("spiral", quarter_turn(spiral(24)), spiral(24)).check_at_most(31)
+
+  // The budget runs out on these, so their counts depend on where the search stops.
+  (tall, toothed) = (band(16, 15, 5), comb(15, 29))
+  count_in_time("tall band", tall, rectangle_for(tall, Rational(9))).check_exactly(43)
+  count_in_time("comb", toothed, rectangle_for(toothed, Rational(20))).check_exactly(46)
 }

@@ -35,3 +35,7 @@ pub fn Counts.check_at_most(self, most: Int) {
     panic("it should take at most {most} pieces")
   }
 }
+
+pub fn Counts.check_exactly(self, count: Size) {
+  if @puzzle != count { panic("it should take {count} pieces") }
+}

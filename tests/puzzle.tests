@@ -1,10 +1,11 @@
 // The rules that hold for every puzzle cut.
 
-import dissect { Polygon, Rational, TooManyPieces, UnequalAreas, cut, puzzle_cut }
+import dissect { Polygon, Rational, TooManyPieces, UnequalAreas, cut, puzzle_cut, rectangle_for }
 import ../cutting/steps { NoRoom }
 import ../puzzle/choice { puzzle_fragments }
 import ../helpers { random_polygon, with_area }
 import ../test/model { has_joinable_pair }
+import ../test/shapes { band }
 import ./helpers as puzzles { brief_cut, brief_effort }
 
 test "any two shapes take no more pieces than in the ordinary cut" (
@@ -25,6 +26,15 @@ test "the limit counts the pieces that are returned, and doesn't change them" (
   pieces = puzzle_fragments(first, second, 10_000, brief_effort)
   expect puzzle_fragments(first, second, pieces.size, brief_effort) == pieces
   expect puzzle_fragments(first, second, pieces.size - 1, brief_effort) fails NoRoom {}
+}
+
+test "joining brings a shape of over 120 corners under a limit that the ordinary cut misses" {
+  long = band(61, 1, 1)
+  rectangle = rectangle_for(long, Rational(60))
+  expect long.corners.size == 122 and cut(long, rectangle).size == 418
+  expect cut(long, rectangle, max_pieces: 416) fails TooManyPieces { max_pieces: 416 }
+  expect puzzle_cut(long, rectangle, max_pieces: 416).size == 416
+  expect puzzle_cut(long, rectangle, max_pieces: 415) fails TooManyPieces { max_pieces: 415 }
 }
 
 test "unequal areas are refused before the limit" {
