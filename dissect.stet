@@ -22,8 +22,8 @@ import ./geometry/ratio { equality_carries, sums_agree }
 import ./geometry/plane
 import ./geometry/rectangle { is_as_typed, upright_rectangle }
 import ./geometry/root { is_root, square_root }
+import ./puzzle/budget { Budget }
 import ./puzzle/choice { puzzle_fragments }
-import ./puzzle/search { full_effort }
 
 pub type Rational = rational.Rational
 pub type Point = point.Point
@@ -147,7 +147,7 @@ pub fn puzzle_cut(
   claim terminates
 
   if compare_areas(first, second) is some(refusal) { fail refusal }
-  fragments = puzzle_fragments(first, second, max_pieces, full_effort) catch NoRoom(_) {
+  fragments = puzzle_fragments(first, second, max_pieces, Budget()) catch NoRoom(_) {
     fail TooManyPieces { max_pieces }
   }
 

@@ -181,7 +181,7 @@ pub fn Draft.area_left(self) -> F64 {
 // Returns the moves that bring two corners together, or the middles of two edges. Those that make
 // the most corners and edges meet come first. It returns nothing if the budget runs out.
 pub fn Draft.attempts(self, edit budget: Budget) -> List<Attempt> {
-  if not budget.pay(12 * i128(corner_count(@sources)) * corner_count(@targets)) { return [] }
+  if not budget.pay_for_votes(corner_count(@sources), corner_count(@targets)) { return [] }
 
   var votes = Map<Attempt, i128>()
   for source, one in @sources {

@@ -12,16 +12,12 @@ pub data Overlap { common: Ring, first: List<Ring>, second: List<Ring> }
 pub fn overlaps(first: [Edge], second: [Edge], edit budget: Budget) -> List<Overlap> {
   ones = cut_by(first, second) else return []
   others = cut_by(second, first) else return []
+  if not budget.pay_for_border(ones.size, others.size) { return [] }
 
-  // Two zigzags can cross thousands of times, so the cost goes by the edges once they're cut.
-  (corners, edges) = (i128(first.size) + second.size, i128(ones.size) + others.size)
-  if not budget.pay(i128(ones.size) * others.size + 10 * edges) { return [] }
   var border = ones.filter(edge => others.has(edge) or runs_inside(edge, others))
   border.append(others.filter(edge => runs_inside(edge, ones)))
   (trace(border) else []).filter_map(common => {
-    // Each stretch has its own remainders of both rings. This pays for tracing them, and for the
-    // search to pair up their dents. The weights were measured.
-    if not budget.pay(3 * edges + edges * edges / 1_000 + corners * corners / 32) { return none }
+    if not budget.pay_for_stretch(first.size + second.size, ones.size + others.size) { return none }
     some(Overlap {
       common: straightened(common),
       first: try without(ones, common),

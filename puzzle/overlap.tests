@@ -27,7 +27,7 @@ fn random_ring(edit rng: random.Rng) -> Ring {
 fn on_grid(cells: Int?) -> Int { (cells else panic("it's small")) * 144_403_552_893_600 }
 
 fn all_overlaps(first: [Edge], second: [Edge]) -> List<Overlap> {
-  var budget = Budget(1_000_000_000)
+  var budget = Budget(steps: 1_000_000_000)
   overlaps(first, second, edit budget)
 }
 
@@ -58,7 +58,7 @@ test "a budget that runs out loses overlaps, and doesn't change the others" {
   bar = ring([(0, 2), (3, 2), (3, 3), (0, 3)])
   var counts = Set<Int>()
   for steps in 0..1_000 by 10 {
-    var budget = Budget(steps)
+    var budget = Budget(steps: steps)
     found = overlaps(letter, bar, edit budget)
     expect found == all_overlaps(letter, bar).first_items(found.size)
     expect found.size == 2 or budget.steps == 0

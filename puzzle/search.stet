@@ -9,22 +9,14 @@ import ./frame { Frame }
 import ./joining { joined }
 import ./pieces { keep_better }
 
-// Effort is counted in pairs of edges that are compared, and not in time, so that every machine
-// finds the same cut. This much takes most figures about a second.
-pub const full_effort = 6_000_000
-
-// Effort leaves out the crossings, which make a pair of zigzags hundreds of times slower. So the
-// search also stops after this many of a Budget's steps, which take two or three seconds.
-const most_steps = 80_000_000
-
-// Beyond either of these, the effort would run out before any draft was finished.
+// Beyond either of these, the budget would run out before any draft was finished.
 const most_corners = 120
 const most_pieces = 100
 
 // The first piece decides the most, so many more moves are tried for it.
 const first_attempts = 1_000
 
-// A narrow search goes deeper for the same effort. A wider one gets any effort that it leaves.
+// A narrow search goes deeper for the same price. A wider one gets any budget that it leaves.
 const later_attempts = [24, 100]
 
 const queue_size = 200
@@ -38,8 +30,7 @@ type Search {
   area: F64,
   // Drafts that would take more pieces than this are dropped.
   bound: Int,
-  effort: Size,
-  budget: Budget = Budget(most_steps),
+  budget: Budget,
   // The drafts that have each number of pieces, with the easiest last.
   queues: Map<Int, List<Queued>> = Map(),
   // The best rank that's been seen with each key.
@@ -49,14 +40,14 @@ type Search {
 }
 
 // Returns the best cut that it finds. `known` is how many pieces some other cut takes.
-pub fn searched(first: [Point], second: [Point], known: Int?, effort: Size) -> List<Fragment>? {
+pub fn searched(first: [Point], second: [Point], known: Int?, budget: Budget) -> List<Fragment>? {
   if first.size + second.size > most_corners { return none }
   frame = try Frame.around(first, second)
   start = Draft(frame.first, frame.second)
   var search = Search {
     area: start.area_left(),
     bound: min(known else most_pieces, most_pieces),
-    effort,
+    budget,
   }
 
   for attempts in later_attempts { search.run(start, attempts) }
@@ -74,10 +65,10 @@ pub fn searched(first: [Point], second: [Point], known: Int?, effort: Size) -> L
 fn Search.run(edit self, start: Draft, attempts: Size) {
   @seen.clear()
   @extend(start, first_attempts)
-  while not @is_spent() and @queues.any((_, queue) => queue.size > 0) {
-    decreases @effort
+  while not @budget.is_spent() and @queues.any((_, queue) => queue.size > 0) {
+    decreases @budget.effort
 
-    @spend(1)
+    @budget.pay_for_round()
     for pieces in 1..most_pieces {
       edit queue = @queues.get(pieces) else continue
       next = queue.pop() else continue
@@ -88,33 +79,23 @@ fn Search.run(edit self, start: Draft, attempts: Size) {
 
 // Tries the most promising few of the moves that could come next.
 fn Search.extend(edit self, draft: Draft, count: Size) {
-  claim @effort <= old @effort
+  claim @budget.effort <= old @budget.effort
 
-  if @is_spent() or draft.fewest_pieces() > @bound { return }
+  if @budget.is_spent() or draft.fewest_pieces() > @bound { return }
   attempts = draft.attempts(edit @budget)
-  @spend(4 * attempts.size)
+  @budget.pay_for_ranking(attempts.size)
 
-  // Half of the steps are kept for finishing the drafts that this makes.
-  kept = @budget.steps / 2
+  reserve = @budget.reserve()
   for attempt in attempts.first_items(count) {
-    if @is_spent() or @budget.steps < kept { return }
+    if @budget.is_spent() or @budget.steps < reserve { return }
     (source, target) = draft.parts_in(attempt)
-    @spend(20 + i128(source.ring.size) * target.ring.size)
+    @budget.pay_for_attempt(source.ring.size, target.ring.size)
     for next in take draft.after(attempt, edit @budget) { @offer(next) }
   }
 }
 
-fn Search.is_spent(self) -> Bool { @effort == 0 or @budget.steps == 0 }
-
-fn Search.spend(edit self, work: i128) {
-  require work >= 0
-  claim @effort == max(old @effort - work, 0)
-
-  @effort = Int(max(@effort - work, 0))
-}
-
 fn Search.offer(edit self, take draft: Draft) {
-  claim @effort == old @effort
+  claim @budget.effort == old @budget.effort
 
   if draft.fewest_pieces() > @bound { return }
   rank = draft.rank()

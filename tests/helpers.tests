@@ -3,6 +3,7 @@
 import dissect { Piece, Point, Polygon, Rational }
 import random
 import ../helpers { random_point }
+import ../puzzle/budget { Budget }
 import ../puzzle/choice { puzzle_fragments }
 import ../test/model { has_joinable_pair, plain_area, plainly_dissects }
 
@@ -12,10 +13,10 @@ pub fn judged_cut(first: Polygon, second: Polygon) -> List<Piece> {
 }
 
 // Tests that run hundreds of times search only this long.
-pub const brief_effort = 10_000
+pub const brief_budget = Budget(effort: 10_000)
 
 pub fn brief_cut(first: Polygon, second: Polygon) -> List<Piece> {
-  pieces = puzzle_fragments(first, second, dissect.default_max_pieces, brief_effort)
+  pieces = puzzle_fragments(first, second, dissect.default_max_pieces, brief_budget)
     .map(fragment => {
       source = fragment.moved(fragment.motion.inverse()).corners
       Piece { source, target: copy fragment.corners, motion: copy fragment.motion }

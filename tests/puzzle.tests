@@ -6,7 +6,7 @@ import ../puzzle/choice { puzzle_fragments }
 import ../helpers { random_polygon, with_area }
 import ../test/model { has_joinable_pair }
 import ../test/shapes { band }
-import ./helpers as puzzles { brief_cut, brief_effort }
+import ./helpers as puzzles { brief_cut, brief_budget }
 
 test "any two shapes take no more pieces than in the ordinary cut" (
   first_seed: u32,
@@ -23,9 +23,9 @@ test "the limit counts the pieces that are returned, and doesn't change them" (
 ) {
   first = random_polygon(first_seed)
   second = with_area(random_polygon(second_seed), first.area())
-  pieces = puzzle_fragments(first, second, 10_000, brief_effort)
-  expect puzzle_fragments(first, second, pieces.size, brief_effort) == pieces
-  expect puzzle_fragments(first, second, pieces.size - 1, brief_effort) fails NoRoom {}
+  pieces = puzzle_fragments(first, second, 10_000, brief_budget)
+  expect puzzle_fragments(first, second, pieces.size, brief_budget) == pieces
+  expect puzzle_fragments(first, second, pieces.size - 1, brief_budget) fails NoRoom {}
 }
 
 test "joining brings a shape of over 120 corners under a limit that the ordinary cut misses" {
