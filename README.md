@@ -164,7 +164,7 @@ That last step rests on a textbook fact that isn't proved here: a simple outline
 Six other calls of `panic` check facts that aren't proved: that a simple outline has area, that it has an ear to cut off, that a piece has corners, that a piece on its way lies in the rectangle, that a made rectangle is simple, and that the library's square root is right. Given the first, it's proved that every `Polygon` has a positive area and three corners or more. The puzzle cut has about 20 more for facts of its own, such as that a cut into a shape comes out again, and that a moved shape stays on the search's grid.
 
 ## What's only tested
-- That none of those panics happens, so that shapes of equal area do get a dissection, unless it has too many pieces. A slow, plain model in test/model.stet judges the answers for random shapes, including slanted ones with negative and fractional corners, and for three cuts of up to 8,000 pieces.
+- That none of those panics happens, so that shapes of equal area do get a dissection, unless it has too many pieces. A slow, plain model in test/support/model.stet judges the answers for random shapes, including slanted ones with negative and fractional corners, and for three cuts of up to 8,000 pieces.
 - That the pieces are as few as this page says. That includes the puzzle cut's five promises, which are tested on random shapes of each kind, at sizes and proportions of up to 30 digits. A circle's 5n is tested on a sample, and slow/every_circle.stet tries them all.
 - That the puzzle cut has no more pieces than `cut` returns. The proof gives that wherever `cut` returns at least a piece for each of a shape's triangles, which isn't proved.
 - That no two pieces of a puzzle cut could be joined, and that a tie goes to the largest smallest piece.

@@ -1,6 +1,7 @@
 import random
-import ./helpers { random_outline, random_polygon, random_skew, with_area }
-import ./test/model { plain_area, plainly_dissects }
+import ./test/support/model { plain_area, plainly_dissects }
+import ./test/support/random_shapes { random_outline, random_polygon, random_skew }
+import ./test/support/shapes { with_area }
 
 const cross = "1,0 2,0 2,1 3,1 3,2 2,2 2,3 1,3 1,2 0,2 0,1 1,1"
 

@@ -1,6 +1,6 @@
 import ../geometry/point { turn }
 import ../geometry/polygon { Polygon }
-import ../test/model { plainly_tiles }
+import ../test/support/model { plainly_tiles }
 import ./steps { Fragment, follow }
 
 type Small = Int where -3 <= it <= 3

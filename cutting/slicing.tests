@@ -1,6 +1,6 @@
 import ../geometry/polygon { Polygon }
-import ../helpers { points }
-import ../test/model { plainly_tiles }
+import ../test/support/model { plainly_tiles }
+import ../test/support/shapes { points }
 
 type Small = Int where -3 <= it <= 3
 

@@ -1,6 +1,6 @@
 import ../geometry/polygon { Polygon }
-import ../helpers { random_polygon }
-import ../test/model { plainly_tiles }
+import ../test/support/model { plainly_tiles }
+import ../test/support/random_shapes { random_polygon }
 import ./triangles { triangulate }
 
 test "a shape is gathered into the rectangle, and the rectangle is scattered over it" (seed: u32) {

@@ -1,6 +1,6 @@
 import ../geometry/polygon { Polygon }
-import ../helpers { points }
-import ../test/model { plainly_tiles }
+import ../test/support/model { plainly_tiles }
+import ../test/support/shapes { points }
 
 // The parts tile `after`, and their motions, run backward, make them tile `before`.
 fn rearranges(before: Str, steps: [Step], after: Str) -> Bool {

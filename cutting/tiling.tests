@@ -1,5 +1,5 @@
-import ../helpers { points }
-import ../test/model { plainly_tiles }
+import ../test/support/model { plainly_tiles }
+import ../test/support/shapes { points }
 
 fn tiles_square(text: Str) -> Bool {
   square = Polygon.parse("0,0 2,0 2,2 0,2")

@@ -1,5 +1,5 @@
-import ../helpers { random_polygon }
-import ../test/model { plainly_tiles }
+import ../test/support/model { plainly_tiles }
+import ../test/support/random_shapes { random_polygon }
 
 fn is_triangulated(polygon: Polygon) -> Bool {
   triangles = triangulate(polygon).map(triangle => triangle.corners())

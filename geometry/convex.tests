@@ -1,5 +1,5 @@
-import ../helpers { points }
-import ../test/model { is_plainly_convex }
+import ../test/support/model { is_plainly_convex }
+import ../test/support/shapes { points }
 
 test "every outline on a few points is judged as the plain model judges it" {
   spots = points("0,0 2,0 4,0 5,3 2,5 -1,3 2,2")

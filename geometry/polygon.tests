@@ -1,6 +1,6 @@
 import random
-import ../helpers { Cell, is_simple, random_outline, random_skew }
-import ../test/model { plain_area }
+import ../test/support/model { Cell, is_simple, plain_area }
+import ../test/support/random_shapes { random_outline, random_skew }
 import ./segment { sides }
 
 fn area_of(text: Str) -> Text { "{Polygon.parse(text).area()}" }

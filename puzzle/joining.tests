@@ -1,4 +1,4 @@
-import ../helpers { points }
+import ../test/support/shapes { points }
 
 fn at_rest(text: Str) -> List<Fragment> {
   text.split(';').map(piece => Fragment.at_rest(points(piece)))

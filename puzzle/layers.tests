@@ -1,5 +1,6 @@
-import ../helpers { random_polygon, with_area }
-import ../test/model { plainly_tiles }
+import ../test/support/model { plainly_tiles }
+import ../test/support/random_shapes { random_polygon }
+import ../test/support/shapes { with_area }
 import ./pieces { undone }
 
 const goals: List<Text> = ["0,0 4,0 1,3", "0,0 5,0 3,2 1,2", "0,0 2,1 1,3 -1,2", "0,0 3,0 3,2 0,2"]

@@ -1,8 +1,8 @@
 import random
 import ../geometry/point { Point }
 import ../geometry/polygon { Polygon }
-import ../helpers { random_outline }
-import ../test/model { plainly_tiles }
+import ../test/support/model { plainly_tiles }
+import ../test/support/random_shapes { random_outline }
 import ./grid { Move, ring_through }
 import ./partition { convex_parts }
 

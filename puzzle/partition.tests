@@ -1,7 +1,7 @@
 import ../geometry/polygon { Polygon }
 import ../geometry/segment { sides }
-import ../helpers { random_polygon }
-import ../test/model { plainly_tiles }
+import ../test/support/model { plainly_tiles }
+import ../test/support/random_shapes { random_polygon }
 
 test "any polygon is cut into at most one convex part more than it has dents" (seed: u32) {
   polygon = random_polygon(seed)

@@ -1,4 +1,4 @@
-import ../helpers { points }
+import ../test/support/shapes { points }
 
 // A bar that's 6 long, cut at these places.
 fn bar(ends: [Int]) -> List<Fragment> {

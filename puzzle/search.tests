@@ -1,4 +1,4 @@
-import ../helpers { points }
+import ../test/support/shapes { points }
 
 test "the search stops when either allowance runs out" {
   (letter, bar) = (points("0,0 2,0 2,1 1,1 1,2 0,2"), points("0,0 3,0 3,1 0,1"))

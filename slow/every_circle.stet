@@ -2,7 +2,7 @@
 //
 //     stet build slow/every_circle.stet -o tmp/every_circle && tmp/every_circle
 
-import ../test/circles { check_circle }
+import ../test/support/timing { check_circle }
 
 fn main() {
   for corners in 3..=100 {

@@ -1,15 +1,8 @@
 // A circle of n corners takes at most 5n pieces to become its rectangle of width 1, 2 or 3.
 
 import dissect { Polygon, Rational, rectangle_for }
-import ./shapes { circle }
-import ./timing { count_in_time }
-
-pub fn check_circle(corners: Size, width: Int, most: Int) {
-  shape = circle(corners)
-  rectangle = rectangle_for(shape, Rational(width))
-  count_in_time("circle of {corners} to width {width}", shape, rectangle).check_at_most(most)
-  count_in_time("circle of {corners} from width {width}", rectangle, shape).check_at_most(most)
-}
+import ./support/shapes { circle }
+import ./support/timing { check_circle, count_in_time }
 
 fn main() {
   check_circle(19, width: 2, most: 95)

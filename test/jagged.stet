@@ -3,8 +3,8 @@
 
 import dissect { Point, Polygon, Rational }
 import random
-import ./shapes { band, comb, quarter_turn }
-import ./timing { count_in_time }
+import ./support/shapes { band, comb, quarter_turn }
+import ./support/timing { count_in_time }
 
 const usual_pairs = 10
 

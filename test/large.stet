@@ -2,7 +2,7 @@
 // the plain model judge each answer.
 
 import dissect { Point, Polygon, Rational }
-import ./model { plainly_dissects }
+import ./support/model { plainly_dissects }
 
 fn rectangle_like(shape: Polygon, width: Int) -> Polygon {
   (x, y, zero) = (Rational(width), shape.area().div(Rational(width)), Rational(0))

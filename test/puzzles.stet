@@ -2,7 +2,7 @@
 
 import dissect { Point, Polygon }
 import tasks
-import ./model { has_joinable_pair, plainly_dissects }
+import ./support/model { has_joinable_pair, plainly_dissects }
 
 // The ordinary cut of any of these figures is quick, and the puzzle cut may take five seconds
 // longer. `stet test` builds a script to run about three times slower than `stet build` does.

@@ -3,9 +3,8 @@
 
 import dissect { Polygon, Rational, rectangle_for }
 import random
-import ./circles { check_circle }
-import ./shapes { curve }
-import ./timing { count_in_time }
+import ./support/shapes { curve }
+import ./support/timing { check_circle, count_in_time }
 
 const draws = 8
 

@@ -1,8 +1,8 @@
 // Figures that cross often, and that the search still has to find few pieces for.
 
 import dissect { Rational, rectangle_for }
-import ./shapes { band, comb, quarter_turn, spiral }
-import ./timing { count_in_time }
+import ./support/shapes { band, comb, quarter_turn, spiral }
+import ./support/timing { count_in_time }
 
 fn main() {
   (steep, long) = (band(10, 9, 3), band(50, 1, 1))

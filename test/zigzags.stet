@@ -1,8 +1,8 @@
 // A zigzag or a comb crosses its own quarter turn hundreds of times, which makes the search slow.
 
 import dissect { Polygon }
-import ./shapes { band, comb, quarter_turn }
-import ./timing { Counts, count_in_time }
+import ./support/shapes { band, comb, quarter_turn }
+import ./support/timing { Counts, count_in_time }
 
 fn count_turned(name: Str, shape: Polygon) -> Counts {
   count_in_time(name, shape, quarter_turn(shape))

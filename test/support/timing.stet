@@ -1,8 +1,9 @@
 // Holds a puzzle cut to its five seconds, for the scripts.
 
-import dissect { Polygon, TooManyPieces }
+import dissect { Polygon, Rational, TooManyPieces, rectangle_for }
 import tasks
 import ./model { plainly_dissects }
+import ./shapes { circle }
 
 // `stet test` builds a script to run up to four times slower than `stet build` does.
 const patience = 20s
@@ -38,4 +39,12 @@ pub fn Counts.check_at_most(self, most: Int) {
 
 pub fn Counts.check_exactly(self, count: Size) {
   if @puzzle != count { panic("it should take {count} pieces") }
+}
+
+// Cuts a circle to and from its rectangle of this width.
+pub fn check_circle(corners: Size, width: Int, most: Int) {
+  shape = circle(corners)
+  rectangle = rectangle_for(shape, Rational(width))
+  count_in_time("circle of {corners} to width {width}", shape, rectangle).check_at_most(most)
+  count_in_time("circle of {corners} from width {width}", rectangle, shape).check_at_most(most)
 }

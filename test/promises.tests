@@ -3,8 +3,8 @@
 import dissect { Motion, Point, Polygon, Rational, TooManyPieces, cut, puzzle_cut }
 import random
 import ../geometry/polygon { turn_at }
-import ../helpers { random_outline, random_point }
-import ./helpers as puzzles { brief_cut, judged_cut, placed, random_length, suits_scissors }
+import ./support/judged_cuts { brief_cut, judged_cut, suits_scissors }
+import ./support/random_shapes { placed, random_length, random_outline, random_point }
 
 test "a shape that's only shifted or turned is cut at its inward corners" (seed: u32) {
   var rng = random.new(seed)

@@ -3,10 +3,10 @@
 import dissect { Polygon, Rational, TooManyPieces, UnequalAreas, cut, puzzle_cut, rectangle_for }
 import ../cutting/steps { NoRoom }
 import ../puzzle/choice { puzzle_fragments }
-import ../helpers { random_polygon, with_area }
-import ../test/model { has_joinable_pair }
-import ../test/shapes { band }
-import ./helpers as puzzles { brief_cut, brief_budget }
+import ./support/judged_cuts { brief_budget, brief_cut }
+import ./support/model { has_joinable_pair }
+import ./support/random_shapes { random_polygon }
+import ./support/shapes { band, with_area }
 
 test "any two shapes take no more pieces than in the ordinary cut" (
   first_seed: u32,

@@ -1,7 +1,11 @@
-// Families of shapes for the scripts.
+// Families of shapes, and ways to change one.
 
 import dissect { Point, Polygon, Rational }
 import math { tau }
+
+pub fn points(text: Str) -> List<Point> {
+  text.words().map(word => Point.parse(word) else panic("not a point: {word}"))
+}
 
 // A zigzag with `bends` corners along each edge.
 pub fn band(bends: Size, height: Int, thickness: Int) -> Polygon {
@@ -54,4 +58,10 @@ fn rounded(number: F64) -> Rational {
 
 pub fn quarter_turn(shape: Polygon) -> Polygon {
   Polygon(shape.corners.map(corner => Point { x: corner.y.neg(), y: corner.x }))
+}
+
+// Widens or narrows a shape until it has this area.
+pub fn with_area(shape: Polygon, area: Rational) -> Polygon {
+  factor = area.div(shape.area())
+  Polygon(shape.corners.map(corner => Point { x: corner.x.mul(factor), y: corner.y }))
 }

@@ -2,8 +2,9 @@
 
 import dissect { Point, Polygon, Rational, puzzle_cut }
 import random
-import ../test/model { plain_area }
-import ./helpers { brief_cut, judged_cut, placed, suits_scissors }
+import ./support/judged_cuts { brief_cut, judged_cut, suits_scissors }
+import ./support/model { plain_area }
+import ./support/random_shapes { placed }
 
 const tilted_square = "0,0 2,1 1,3 -1,2"
 const house = "0,0 4,0 4,3 2,5 0,3"

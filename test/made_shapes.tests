@@ -4,9 +4,10 @@ import dissect {
   IrrationalSide, Polygon, Rational, WidthNotPositive, cut, puzzle_cut, rectangle_for, square_for,
 }
 import random
-import ../helpers { points, random_outline, random_skew, with_area }
-import ../test/model { plain_area }
-import ./helpers as puzzles { judged_cut, random_length }
+import ./support/judged_cuts { judged_cut }
+import ./support/model { plain_area }
+import ./support/random_shapes { random_length, random_outline, random_skew }
+import ./support/shapes { points, with_area }
 
 const triangle = "0,0 4,0 1,2"
 

@@ -1,4 +1,4 @@
-// A slow, plain model of what it means to dissect a shape, for the tests and for large.stet. It
+// A slow, plain model of what it means to dissect a shape, and for an outline to be simple. It
 // shares only the arithmetic with the package.
 
 import dissect { Piece, Point, Polygon, Rational }
@@ -141,4 +141,42 @@ fn rough_range(numbers: [Rational]) -> (F64, F64) {
   }
 
   (low, high)
+}
+
+// A corner with whole coordinates.
+pub type Cell = (Int, Int)
+
+// Unless an end of one side lies on the other, this solves `a + s (b - a) = c + t (d - c)`.
+fn share_a_point(a: Cell, b: Cell, c: Cell, d: Cell) -> Bool {
+  if lies_on(a, c, d) or lies_on(b, c, d) or lies_on(c, a, b) or lies_on(d, a, b) { return true }
+  bottom = (b.0 - a.0) * (d.1 - c.1) - (b.1 - a.1) * (d.0 - c.0)
+  s = ((c.0 - a.0) * (d.1 - c.1) - (c.1 - a.1) * (d.0 - c.0)) * bottom.sign()
+  t = ((c.0 - a.0) * (b.1 - a.1) - (c.1 - a.1) * (b.0 - a.0)) * bottom.sign()
+  0 < s < bottom.abs() and 0 < t < bottom.abs()
+}
+
+fn lies_on(p: Cell, a: Cell, b: Cell) -> Bool {
+  (p.0 - a.0) * (b.1 - a.1) == (p.1 - a.1) * (b.0 - a.0)
+    and min(a.0, b.0) <= p.0 <= max(a.0, b.0)
+    and min(a.1, b.1) <= p.1 <= max(a.1, b.1)
+}
+
+// Compares every pair of sides, in whole numbers.
+pub fn is_simple(outline: [Cell]) -> Bool {
+  var corners = List<Cell>()
+  for at, corner in outline {
+    if corner != outline[(at + 1) % outline.size] { corners.push(corner) }
+  }
+
+  count = corners.size
+  if count < 3 { return false }
+  for i in 0..count {
+    (a, b, next) = (corners[i], corners[(i + 1) % count], corners[(i + 2) % count])
+    if lies_on(next, a, b) or lies_on(a, b, next) { return false }
+    for j in i + 2..i + count - 1 {
+      if share_a_point(a, b, corners[j % count], corners[(j + 1) % count]) { return false }
+    }
+  }
+
+  true
 }
