@@ -35,7 +35,7 @@ test "simple shapes take few pieces, even if both are thin and slanted" {
 
 test "any two shapes of equal area are cut into each other" (first_seed: u32, second_seed: u32) {
   first = random_polygon(first_seed)
-  expect is_dissected(first, with_area(random_polygon(second_seed), first.area()))
+  expect is_dissected(first, with_area(random_polygon(second_seed), first.area(), along: :x))
 }
 
 fn skewed_polygon(edit rng: random.Rng) -> Polygon {
@@ -52,7 +52,7 @@ test "slanted shapes with negative and fractional corners are cut into each othe
   ratio = first.area().div(other.area()).to_float() else panic("both areas are small")
   scale = Rational((10.0 * ratio.sqrt()).to_int_clamped(1, 1_000), 10)
   near = Polygon(other.corners.map(corner => corner.times(scale)))
-  expect is_dissected(first, with_area(near, first.area()))
+  expect is_dissected(first, with_area(near, first.area(), along: :x))
 }
 
 test "huge and tiny shapes far from the origin are cut exactly" {
@@ -122,7 +122,7 @@ test "every refusal gives its numbers exactly, however long they are" (
 
 test "the limit is exact, and doesn't change the pieces" (first_seed: u32, second_seed: u32) {
   first = random_polygon(first_seed)
-  second = with_area(random_polygon(second_seed), first.area())
+  second = with_area(random_polygon(second_seed), first.area(), along: :x)
   pieces = cut(first, second)
   expect cut(first, second, max_pieces: pieces.size) == pieces
   for max_pieces in [0, pieces.size / 2, pieces.size - 1] {

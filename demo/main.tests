@@ -1,4 +1,5 @@
 import server/scenarios { CommandResult, run_command }
+import ../test/support/messages { square_refusal }
 
 const shapes = `"0,0 4,0 5,2 1,2" "0,0 4,0 4,2 0,2"`
 const parallelogram = `"0,0 4,0 5,2 1,2"`
@@ -61,10 +62,6 @@ test "a refusal, or a width that isn't a number, gives a message and no pieces" 
       "{triangle} --width 1000000000",
       "the dissection has more pieces than max_pieces, which is 10000",
     ),
-    (
-      "--square {parallelogram}",
-      "an upright square of area 8 can't be made exactly, since its side isn't a whole number or a fraction; some areas have a slanted square with exact corners, which you can type instead",
-    ),
     ("{triangle} {parallelogram}", "the areas are 4 and 8, which differ by 4"),
   )
   scenarios.run(main, autostart: false, () => {
@@ -73,8 +70,12 @@ test "a refusal, or a width that isn't a number, gives a message and no pieces" 
 }
 
 test "the refusal of a square says that a slanted one may do" with scenarios {
-  (shape, area) = each(("1,0 2,0 2,1 3,1 3,2 2,2 2,3 1,3 1,2 0,2 0,1 1,1", 5), ("0,0 3,0 0,2", 3))
-  message = "an upright square of area {area} can't be made exactly, since its side isn't a whole number or a fraction; some areas have a slanted square with exact corners, which you can type instead"
+  (shape, area) = each(
+    ("1,0 2,0 2,1 3,1 3,2 2,2 2,3 1,3 1,2 0,2 0,1 1,1", 5),
+    ("0,0 3,0 0,2", 3),
+    ("0,0 4,0 5,2 1,2", 8),
+  )
+  message = square_refusal(Rational(area))
   scenarios.run(main, autostart: false, () => {
     expect run_command("--square '{shape}'")
       == CommandResult { exit_code: 1, stderr: "{message}\n" }

@@ -8,7 +8,7 @@ const goals: List<Text> = ["0,0 4,0 1,3", "0,0 5,0 3,2 1,2", "0,0 2,1 1,3 -1,2",
 test "any shape is sliced into any kind of block" (seed: u32) {
   first = random_polygon(seed)
   if is_block(first.corners) { return }
-  second = with_area(Polygon.parse(goals[Int(seed) % goals.size]), first.area())
+  second = with_area(Polygon.parse(goals[Int(seed) % goals.size]), first.area(), along: :x)
   cut = sliced(first, second) else panic("neither shape is thin")
   expect plainly_tiles(second, cut.map(fragment => fragment.corners))
   expect plainly_tiles(first, undone(cut).map(fragment => fragment.corners))

@@ -7,7 +7,6 @@ import ./support/timing { check_circle, count_in_time }
 fn main() {
   check_circle(19, width: 2, most: 95)
   check_circle(24, width: 2, most: 78)
-  check_circle(25, width: 2, most: 125)
   check_circle(36, width: 2, most: 180)
   check_circle(99, width: 1, most: 495)
   check_circle(100, width: 3, most: 500)

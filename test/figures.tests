@@ -1,10 +1,11 @@
 // Figures that no promise covers, which the search has to find.
 
-import dissect { Point, Polygon, Rational, puzzle_cut }
+import dissect { Polygon, Rational, puzzle_cut }
 import random
 import ./support/judged_cuts { brief_cut, judged_cut, suits_scissors }
 import ./support/model { plain_area }
 import ./support/random_shapes { placed }
+import ./support/shapes { with_area }
 
 const tilted_square = "0,0 2,1 1,3 -1,2"
 const house = "0,0 4,0 4,3 2,5 0,3"
@@ -66,8 +67,7 @@ test "figures whose numbers have nothing in common are cut into layers" {
     (7, "0,0 4.3,0 4.3,3.1 1.7,5.2 0,3.1", "0,0 3.7,0 3.7,5 0,5"),
     (13, "0,0 6.1,0.7 5.3,4.9 0.9,3.7", "0,0 5,0 5,4 0,4"),
   )
-  (shape, block) = (Polygon.parse(first), Polygon.parse(second))
-  stretch = shape.area().div(block.area())
-  fitted = Polygon(block.corners.map(corner => Point { x: corner.x, y: corner.y.mul(stretch) }))
+  shape = Polygon.parse(first)
+  fitted = with_area(Polygon.parse(second), shape.area(), along: :y)
   expect brief_cut(shape, fitted).size <= most and brief_cut(fitted, shape).size <= most
 }

@@ -3,7 +3,7 @@
 
 import dissect { Point, Polygon, Rational }
 import random
-import ./support/shapes { band, comb, quarter_turn }
+import ./support/shapes { band, comb, quarter_turn, with_area }
 import ./support/timing { count_in_time }
 
 const usual_pairs = 10
@@ -28,11 +28,6 @@ fn jagged(edit rng: random.Rng, corners: Size) -> Polygon {
   }
 }
 
-fn with_area(shape: Polygon, area: Rational) -> Polygon {
-  stretch = area.div(shape.area())
-  Polygon(shape.corners.map(corner => Point { x: corner.x, y: corner.y.mul(stretch) }))
-}
-
 // The kinds of pair take turns, so that a few pairs have them all.
 fn draw_pair(seed: Size) -> (Polygon, Polygon) {
   var rng = random.new(u64(seed))
@@ -41,9 +36,10 @@ fn draw_pair(seed: Size) -> (Polygon, Polygon) {
   width = 1 + rng.below(corners)
   second = match seed % 5 {
     0 | 1 => quarter_turn(first)
-    2 => quarter_turn(with_area(jagged(edit rng, 8 + rng.below(40)), first.area()))
+    2 => quarter_turn(with_area(jagged(edit rng, 8 + rng.below(40)), first.area(), along: :y))
     3 => dissect.rectangle_for(first, Rational(width))
-    else => with_area(Polygon([Point(0, 0), Point(2 * width, 0), Point(1, 1)]), first.area())
+    else =>
+      with_area(Polygon([Point(0, 0), Point(2 * width, 0), Point(1, 1)]), first.area(), along: :y)
   }
 
   if rng.below(2) == 0 { (first, second) } else { (second, first) }

@@ -5,6 +5,7 @@ import dissect {
 }
 import random
 import ./support/judged_cuts { judged_cut }
+import ./support/messages { square_refusal }
 import ./support/model { plain_area }
 import ./support/random_shapes { random_length, random_outline, random_skew }
 import ./support/shapes { points, with_area }
@@ -75,23 +76,22 @@ test "a 4 by 9 rectangle and its square take at most 3 pieces, in either directi
 test "a shape has the square that I'd type, and one of twice its area has none" (seed: u32) {
   var rng = random.new(seed)
   side = random_length(edit rng).div(random_length(edit rng))
-  shape = with_area(random_shape(edit rng), side.mul(side))
+  shape = with_area(random_shape(edit rng), side.mul(side), along: :x)
   typed = "0,0 {side},0 {side},{side} 0,{side}"
   made = square_for(shape)
   expect made.corners == points(typed) and made == Polygon.parse(typed)
 
   area = side.mul(side).mul(Rational(2))
-  expect square_for(with_area(shape, area)) fails IrrationalSide { area }
-  expect "{IrrationalSide { area }}".ends_with("which you can type instead")
+  expect square_for(with_area(shape, area, along: :x)) fails IrrationalSide { area }
+  expect "{IrrationalSide { area }}" == square_refusal(area)
 }
 
 test "a square whose side isn't a fraction is refused, however near it comes to one" {
   area = number(each("2", "5", "1/2", "4.{"0".repeat(1_200)}1"))
-  shape = with_area(Polygon.parse(triangle), area)
+  shape = with_area(Polygon.parse(triangle), area, along: :x)
   expect square_for(shape) fails IrrationalSide { area }
   message = "{square_for(shape).corners}" catch e { "{e}" }
-  expect message
-    == "an upright square of area {area} can't be made exactly, since its side isn't a whole number or a fraction; some areas have a slanted square with exact corners, which you can type instead"
+  expect message == square_refusal(area)
 }
 
 test "the README's made shapes print what it says" {

@@ -13,7 +13,7 @@ test "any two shapes take no more pieces than in the ordinary cut" (
   second_seed: u32,
 ) {
   first = random_polygon(first_seed)
-  second = with_area(random_polygon(second_seed), first.area())
+  second = with_area(random_polygon(second_seed), first.area(), along: :x)
   expect brief_cut(first, second).size <= cut(first, second).size
 }
 
@@ -22,7 +22,7 @@ test "the limit counts the pieces that are returned, and doesn't change them" (
   second_seed: u32,
 ) {
   first = random_polygon(first_seed)
-  second = with_area(random_polygon(second_seed), first.area())
+  second = with_area(random_polygon(second_seed), first.area(), along: :x)
   pieces = puzzle_fragments(first, second, 10_000, brief_budget)
   expect puzzle_fragments(first, second, pieces.size, brief_budget) == pieces
   expect puzzle_fragments(first, second, pieces.size - 1, brief_budget) fails NoRoom {}

@@ -3,15 +3,15 @@
 import dissect { Point, Polygon }
 import tasks
 import ./support/model { has_joinable_pair, plainly_dissects }
+import ./support/shapes { band, with_area }
 
 // The ordinary cut of any of these figures is quick, and the puzzle cut may take five seconds
 // longer. `stet test` builds a script to run about three times slower than `stet build` does.
 const patience = 15s
 
 fn check_figure(name: Str, outline: Str, goal: Str, most: Int) {
-  (first, unfitted) = (Polygon.parse(outline), Polygon.parse(goal))
-  stretch = first.area().div(unfitted.area())
-  second = Polygon(unfitted.corners.map(corner => Point { x: corner.x, y: corner.y.mul(stretch) }))
+  first = Polygon.parse(outline)
+  second = with_area(Polygon.parse(goal), first.area(), along: :y)
   pieces = tasks.isolated(limits: tasks.Limits { cpu: :total(patience) }, () => {
     dissect.puzzle_cut(first, second)
   })
@@ -52,10 +52,5 @@ fn main() {
   check_figure("heptagon", "0,0 5,-1 9,2 8,6 5,8 1,7 -2,3", "0,0 7,0 7,1 0,1", most: 17)
 
   check_turned("parabola", List.filled_by(10_000, at => Point(at, at * at)), most: 1)
-  lower = List.filled_by(3_000, at => Point(4 * at, at % 2 * 4))
-  check_turned(
-    "zigzag",
-    lower + lower.map(corner => corner.add(Point(0, 2))).reversed(),
-    most: 2_999,
-  )
+  check_turned("zigzag", band(3_000, 4, 2, step: 4).corners, most: 2_999)
 }

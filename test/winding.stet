@@ -3,24 +3,20 @@
 
 import dissect { Point, Polygon, TooManyPieces }
 import tasks
+import ./support/shapes { band }
 
 const bends = 3_000
 
 // About ten times what either cut takes.
 const patience = 40s
 
-fn zigzag() -> Polygon {
-  lower = List.filled_by(bends, at => Point(4 * at, at % 2 * 4))
-  upper = lower.map(corner => corner.add(Point(0, 2)))
-  Polygon(lower + upper.reversed())
-}
-
 // Returns none if there are too many pieces, and fails if it takes too long.
 fn count_pieces(max_pieces: Size) -> Size? {
+  zigzag = band(bends, 4, 2, step: 4)
   height = 2 * (bends - 1)
   rectangle = Polygon([Point(0, 0), Point(4, 0), Point(4, height), Point(0, height)])
   tasks.isolated(limits: tasks.Limits { cpu: :total(patience) }, () => {
-    pieces = dissect.cut(zigzag(), rectangle, max_pieces) catch TooManyPieces(_) { return none }
+    pieces = dissect.cut(zigzag, rectangle, max_pieces) catch TooManyPieces(_) { return none }
     some(pieces.size)
   })
 }

@@ -7,9 +7,9 @@ pub fn points(text: Str) -> List<Point> {
   text.words().map(word => Point.parse(word) else panic("not a point: {word}"))
 }
 
-// A zigzag with `bends` corners along each edge.
-pub fn band(bends: Size, height: Int, thickness: Int) -> Polygon {
-  lower = List.filled_by(bends, at => Point(at, at % 2 * height))
+// A zigzag with `bends` corners along each edge, which are `step` apart from left to right.
+pub fn band(bends: Size, height: Int, thickness: Int, step: Int = 1) -> Polygon {
+  lower = List.filled_by(bends, at => Point(step * at, at % 2 * height))
   Polygon(lower + lower.map(corner => corner.add(Point(0, thickness))).reversed())
 }
 
@@ -60,8 +60,13 @@ pub fn quarter_turn(shape: Polygon) -> Polygon {
   Polygon(shape.corners.map(corner => Point { x: corner.y.neg(), y: corner.x }))
 }
 
-// Widens or narrows a shape until it has this area.
-pub fn with_area(shape: Polygon, area: Rational) -> Polygon {
+pub type Axis = x | y
+
+// Stretches or squeezes a shape until it has this area.
+pub fn with_area(shape: Polygon, area: Rational, along: Axis) -> Polygon {
   factor = area.div(shape.area())
-  Polygon(shape.corners.map(corner => Point { x: corner.x.mul(factor), y: corner.y }))
+  Polygon(shape.corners.map(corner => match along {
+    :x => Point { ..corner, x: corner.x.mul(factor) }
+    :y => Point { ..corner, y: corner.y.mul(factor) }
+  }))
 }
