@@ -2,7 +2,7 @@
 
 import dissect { Polygon, Rational, rectangle_for }
 import ./support/shapes { circle }
-import ./support/timing { check_circle, count_in_time }
+import ./support/timing { check_circle, cut_in_time }
 
 fn main() {
   check_circle(19, width: 2, most: 95)
@@ -25,9 +25,9 @@ fn main() {
 
   // No shape with more corners is sliced.
   (largest, rectangle) = (circle(120), rectangle_for(circle(120), Rational(2)))
-  count_in_time("circle of 120 to width 2", largest, rectangle).check_exactly(432)
-  count_in_time("circle of 120 from width 2", rectangle, largest).check_exactly(432)
+  cut_in_time("circle of 120 to width 2", largest, rectangle).check_exactly(432)
+  cut_in_time("circle of 120 from width 2", rectangle, largest).check_exactly(432)
 
   triangle = Polygon.parse("0,0 3,0 1,1563259/750000")
-  count_in_time("circle of 36 to a triangle", circle(36), triangle).check_exactly(129)
+  cut_in_time("circle of 36 to a triangle", circle(36), triangle).check_exactly(129)
 }

@@ -4,7 +4,7 @@
 import dissect { Point, Polygon, Rational }
 import random
 import ./support/shapes { band, comb, quarter_turn, with_area }
-import ./support/timing { count_in_time }
+import ./support/timing { cut_in_time }
 
 const usual_pairs = 10
 
@@ -49,6 +49,6 @@ fn main() {
   for seed in 0..(Env.args().first()?.to_int() else usual_pairs) {
     (first, second) = draw_pair(seed)
     name = "pair {seed}, of {first.corners.size} and {second.corners.size} corners"
-    _ = count_in_time(name, first, second)
+    _ = cut_in_time(name, first, second)
   }
 }

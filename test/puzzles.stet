@@ -2,26 +2,18 @@
 
 import dissect { Point, Polygon }
 import tasks
-import ./support/model { has_joinable_pair, plainly_dissects }
+import ./support/model { has_joinable_pair }
 import ./support/shapes { band, with_area }
-
-// The ordinary cut of any of these figures is quick, and the puzzle cut may take five seconds
-// longer. `stet test` builds a script to run about three times slower than `stet build` does.
-const patience = 15s
+import ./support/timing { cut_in_time }
 
 fn check_figure(name: Str, outline: Str, goal: Str, most: Int) {
   first = Polygon.parse(outline)
   second = with_area(Polygon.parse(goal), first.area(), along: :y)
-  pieces = tasks.isolated(limits: tasks.Limits { cpu: :total(patience) }, () => {
-    dissect.puzzle_cut(first, second)
-  })
+  cuts = cut_in_time(name, first, second)
+  cuts.check_at_most(most)
 
-  Console.print("{name}: {pieces.size} pieces")
-  if pieces.size > most { panic("the {name} should take at most {most} pieces") }
-  if not plainly_dissects(pieces, first, second) or has_joinable_pair(pieces) {
-    panic("the plain model rejects the {name}")
-  }
-
+  pieces = cuts.puzzle else panic("the {name} is refused")
+  if has_joinable_pair(pieces) { panic("two pieces of the {name} could be joined") }
   if dissect.puzzle_cut(first, second, max_pieces: pieces.size) != pieces {
     panic("the limit changes the pieces of the {name}")
   }

@@ -4,7 +4,7 @@
 import dissect { Polygon, Rational, rectangle_for }
 import random
 import ./support/shapes { curve }
-import ./support/timing { check_circle, count_in_time }
+import ./support/timing { check_circle, cut_in_time }
 
 const draws = 8
 
@@ -29,6 +29,6 @@ fn main() {
     shape = rounded_shape(edit rng, corners)
     rectangle = rectangle_for(shape, Rational(width))
     (first, second) = if seed % 2 == 0 { (shape, rectangle) } else { (rectangle, shape) }
-    count_in_time("shape {seed}, of {corners} corners", first, second).check_at_most(8 * corners)
+    cut_in_time("shape {seed}, of {corners} corners", first, second).check_at_most(8 * corners)
   }
 }

@@ -2,11 +2,9 @@
 
 import dissect { Polygon }
 import ./support/shapes { band, comb, quarter_turn }
-import ./support/timing { Counts, count_in_time }
+import ./support/timing { Cuts, cut_in_time }
 
-fn count_turned(name: Str, shape: Polygon) -> Counts {
-  count_in_time(name, shape, quarter_turn(shape))
-}
+fn count_turned(name: Str, shape: Polygon) -> Cuts { cut_in_time(name, shape, quarter_turn(shape)) }
 
 fn main() {
   small = count_turned("band 10, 9, 3", band(10, 9, 3))

@@ -1,18 +1,20 @@
 // Holds a puzzle cut to its five seconds, for the scripts.
 
-import dissect { Polygon, Rational, TooManyPieces, rectangle_for }
+import dissect { Piece, Polygon, Rational, TooManyPieces, rectangle_for }
 import tasks
 import ./model { plainly_dissects }
 import ./shapes { circle }
 
-// `stet test` builds a script to run up to four times slower than `stet build` does.
-const patience = 20s
+// `stet test` builds a script to run up to four times slower than `stet build` does. So this is a
+// little stricter than five seconds. The slowest pair has taken from 4 to 9 s, by the machine.
+const patience = 15s
 
-// The pieces that each cut takes, or none if it's refused for the default limit.
-pub data Counts { ordinary: Size?, puzzle: Size? }
+// How many pieces the ordinary cut takes, and the puzzle cut's pieces. Either is none if it's
+// refused for the default limit.
+pub data Cuts { ordinary: Size?, puzzle: List<Piece>? }
 
 // Fails if the puzzle cut takes too much longer than the ordinary cut, and panics if it's wrong.
-pub fn count_in_time(name: Str, first: Polygon, second: Polygon) -> Counts {
+pub fn cut_in_time(name: Str, first: Polygon, second: Polygon) -> Cuts {
   start = Clock.monotonic()
   ordinary = some(dissect.cut(first, second).size) catch TooManyPieces(_) { none }
   middle = Clock.monotonic()
@@ -26,25 +28,25 @@ pub fn count_in_time(name: Str, first: Polygon, second: Polygon) -> Counts {
     panic("the plain model rejects the {name}")
   }
 
-  counts = Counts { ordinary, puzzle: found?.size }
-  if ordinary is some(most) { counts.check_at_most(most) }
-  counts
+  cuts = Cuts { ordinary, puzzle: found }
+  if ordinary is some(most) { cuts.check_at_most(most) }
+  cuts
 }
 
-pub fn Counts.check_at_most(self, most: Int) {
-  if not (@puzzle is some(count) and count <= most) {
+pub fn Cuts.check_at_most(self, most: Int) {
+  if not (@puzzle is some(pieces) and pieces.size <= most) {
     panic("it should take at most {most} pieces")
   }
 }
 
-pub fn Counts.check_exactly(self, count: Size) {
-  if @puzzle != count { panic("it should take {count} pieces") }
+pub fn Cuts.check_exactly(self, count: Size) {
+  if @puzzle?.size != count { panic("it should take {count} pieces") }
 }
 
 // Cuts a circle to and from its rectangle of this width.
 pub fn check_circle(corners: Size, width: Int, most: Int) {
   shape = circle(corners)
   rectangle = rectangle_for(shape, Rational(width))
-  count_in_time("circle of {corners} to width {width}", shape, rectangle).check_at_most(most)
-  count_in_time("circle of {corners} from width {width}", rectangle, shape).check_at_most(most)
+  cut_in_time("circle of {corners} to width {width}", shape, rectangle).check_at_most(most)
+  cut_in_time("circle of {corners} from width {width}", rectangle, shape).check_at_most(most)
 }
