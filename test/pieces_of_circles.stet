@@ -4,6 +4,15 @@ import dissect { Polygon, Rational, rectangle_for }
 import ./support/shapes { circle }
 import ./support/timing { check_circle, cut_in_time }
 
+// A row of the README's table, whose circles are cut to width 2.
+fn check_table_row(corners: Size, ordinary: Size, puzzle: Size) {
+  check_circle(corners, width: 2, most: puzzle)
+  shape = circle(corners)
+  if dissect.cut(shape, rectangle_for(shape, Rational(2))).size != ordinary {
+    panic("the ordinary cut takes {ordinary} pieces")
+  }
+}
+
 fn main() {
   check_circle(19, width: 2, most: 95)
   check_circle(24, width: 2, most: 78)
@@ -11,17 +20,8 @@ fn main() {
   check_circle(99, width: 1, most: 495)
   check_circle(100, width: 3, most: 500)
 
-  // These are in the README's table.
-  check_circle(25, width: 2, most: 73)
-  check_circle(100, width: 2, most: 348)
-
-  if dissect.cut(circle(25), rectangle_for(circle(25), Rational(2))).size != 389 {
-    panic("the ordinary cut takes 389 pieces")
-  }
-
-  if dissect.cut(circle(100), rectangle_for(circle(100), Rational(2))).size != 2_607 {
-    panic("the ordinary cut takes 2,607 pieces")
-  }
+  check_table_row(25, ordinary: 389, puzzle: 73)
+  check_table_row(100, ordinary: 2_607, puzzle: 348)
 
   // No shape with more corners is sliced.
   (largest, rectangle) = (circle(120), rectangle_for(circle(120), Rational(2)))

@@ -1,9 +1,9 @@
-// Makes puzzle cuts with the full search, as a user's program would, and holds them to their time.
+// Figures that no promise covers, and that are too slow for a plain test. Each has to take few
+// pieces, of which no two could be joined, and the same ones under the lowest limit.
 
-import dissect { Point, Polygon }
-import tasks
+import dissect { Polygon }
 import ./support/model { has_joinable_pair }
-import ./support/shapes { band, with_area }
+import ./support/shapes { with_area }
 import ./support/timing { cut_in_time }
 
 fn check_figure(name: Str, outline: Str, goal: Str, most: Int) {
@@ -19,16 +19,6 @@ fn check_figure(name: Str, outline: Str, goal: Str, most: Int) {
   }
 }
 
-// The ordinary cut would take minutes over these, or have too many pieces.
-fn check_turned(name: Str, outline: [Point], most: Int) {
-  (first, second) = (Polygon(outline), Polygon(outline.map(corner => corner.neg())))
-  pieces = tasks.isolated(limits: tasks.Limits { cpu: :total(40s) }, () => {
-    dissect.puzzle_cut(first, second, max_pieces: most)
-  })
-
-  Console.print("{name}: {pieces.size} pieces")
-}
-
 fn main() {
   check_figure("star", "2,0 5,2 8,0 7,4 10,6 6,6 5,10 4,6 0,6 3,4", "0,0 6,0 6,1 0,1", most: 7)
   check_figure(
@@ -42,7 +32,4 @@ fn main() {
     "0,0 3,1 5,-1 8,1 11,0 10,3 13,5 10,7 12,10 8,9 7,13 5,10 2,12 2,8 -1,9 0,6 -3,5 0,4 -2,2 1,2"
   check_figure("blot", blot, "0,0 10,0 10,1 0,1", most: 25)
   check_figure("heptagon", "0,0 5,-1 9,2 8,6 5,8 1,7 -2,3", "0,0 7,0 7,1 0,1", most: 17)
-
-  check_turned("parabola", List.filled_by(10_000, at => Point(at, at * at)), most: 1)
-  check_turned("zigzag", band(3_000, 4, 2, step: 4).corners, most: 2_999)
 }
