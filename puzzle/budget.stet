@@ -3,7 +3,7 @@
 // changing any number here changes some answers.
 //
 // The puzzle cut's other methods need no budget. They take about a second at most, by the limits at
-// the top of layers.stet.
+// the top of layers.stet and slices.stet.
 
 // The search ends as soon as either allowance is used up.
 pub type Budget {

@@ -5,10 +5,11 @@ import ../cutting/steps { Fragment, NoRoom }
 import ../geometry/polygon { Polygon }
 import ./budget { Budget }
 import ./joining { joined }
-import ./layers { layered, sliced }
+import ./layers { layered }
 import ./pieces { keep_better, undone }
 import ./pythagoras { squares_into_one }
 import ./search { searched }
+import ./slices { sliced }
 import ./whole { carried_whole }
 
 // If nothing else is found, the ordinary cut may make this many pieces however low the limit is,

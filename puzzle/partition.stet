@@ -6,7 +6,7 @@ import ../geometry/polygon { signed_area, turn_at, without_straight_corners }
 import ../geometry/rational { Rational }
 
 // Comparing all the cuts of an outline takes cubic time, so a longer one just gets the first.
-const few_corners = 24
+const most_compared_corners = 24
 
 // Returns at most one part more than the outline has dents, since each cut does away with one.
 pub fn convex_parts(outline: [Point]) -> List<List<Point>> {
@@ -45,7 +45,7 @@ pub fn dents(outline: [Point]) -> List<Int> {
 
 // Returns the two parts that have the fewest dents left, and then the most even areas.
 fn best_split(outline: [Point]) -> (List<Point>, List<Point>)? {
-  if outline.size > few_corners {
+  if outline.size > most_compared_corners {
     ring = try from_middle_dent(outline)
     return split(ring, ring[0].sub(ring[ring.size - 1]))
   }

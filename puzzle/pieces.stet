@@ -17,6 +17,11 @@ pub fn keep_better(edit best: List<Fragment>?, take cut: List<Fragment>) {
   best = cut
 }
 
+// The first wins a tie.
+pub fn better_of(take one: List<Fragment>, take other: List<Fragment>) -> List<Fragment> {
+  if is_better(other, one) { other } else { one }
+}
+
 fn is_better(cut: [Fragment], other: [Fragment]) -> Bool {
   if cut.size != other.size { return cut.size < other.size }
   smallest_piece(other).is_below(smallest_piece(cut))

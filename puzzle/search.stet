@@ -10,8 +10,8 @@ import ./joining { joined }
 import ./pieces { keep_better }
 
 // Beyond either of these, the budget would run out before any draft was finished.
-const most_corners = 120
-const most_pieces = 100
+const most_corners_together = 120
+const most_draft_pieces = 100
 
 // The first piece decides the most, so many more moves are tried for it.
 const first_attempts = 1_000
@@ -41,12 +41,12 @@ type Search {
 
 // Returns the best cut that it finds. `known` is how many pieces some other cut takes.
 pub fn searched(first: [Point], second: [Point], known: Int?, budget: Budget) -> List<Fragment>? {
-  if first.size + second.size > most_corners { return none }
+  if first.size + second.size > most_corners_together { return none }
   frame = try Frame.around(first, second)
   start = Draft(frame.first, frame.second)
   var search = Search {
     area: start.area_left(),
-    bound: min(known else most_pieces, most_pieces),
+    bound: min(known else most_draft_pieces, most_draft_pieces),
     budget,
   }
 
@@ -69,7 +69,7 @@ fn Search.run(edit self, start: Draft, attempts: Size) {
     decreases @budget.effort
 
     @budget.pay_for_round()
-    for pieces in 1..most_pieces {
+    for pieces in 1..most_draft_pieces {
       edit queue = @queues.get(pieces) else continue
       next = queue.pop() else continue
       @extend(next.draft, attempts)
