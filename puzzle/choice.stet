@@ -32,37 +32,49 @@ pub fn puzzle_fragments(
 
   claim if pieces_needed(first, second) <= room { succeeds }
 
-  fragments = own_cut(first, second, budget)
+  fragments = best_without_limit(first, second, budget)
     else joined(fewest_fragments(first, second, max(room, least_room)))
   if fragments.size > room { fail NoRoom {} }
   fragments
 }
 
-// Returns none if there's nothing but the ordinary cut to go on. The limit plays no part in this.
-fn own_cut(first: Polygon, second: Polygon, budget: Budget) -> List<Fragment>? {
+// The puzzle cut, wherever the limit can play no part in finding it. That's unless every method
+// fails, which leaves only the ordinary cut, and then this returns none.
+fn best_without_limit(first: Polygon, second: Polygon, budget: Budget) -> List<Fragment>? {
   claim if result is some(cut) { cut.size <= pieces_needed(first, second) }
 
   if carried_whole(first, second) is some(whole) { return joined(whole) }
 
-  var best = found_cut(first, second, budget)
+  var best = best_of_methods(first, second, budget)
   count = try best?.size
   ordinary = fewest_fragments(first, second, joining_gain * count) catch NoRoom(_) { return best }
   keep_better(edit best, joined(ordinary))
   best
 }
 
-// The best cut that the shapes' geometry suggests, if any.
-fn found_cut(first: Polygon, second: Polygon, budget: Budget) -> List<Fragment>? {
+// The best cut that any method but the ordinary cut finds. Their order can change the answer, since
+// the earlier cut wins a tie, and the best one so far bounds the search.
+fn best_of_methods(first: Polygon, second: Polygon, budget: Budget) -> List<Fragment>? {
   var best: List<Fragment>? = none
-  if layered(first, second) is some(cut) { keep_better(edit best, joined(cut)) }
-  if layered(second, first) is some(cut) { keep_better(edit best, joined(undone(cut))) }
-  if squares_into_one(first, second) is some(cut) { keep_better(edit best, joined(cut)) }
-  if squares_into_one(second, first) is some(cut) { keep_better(edit best, joined(undone(cut))) }
+  try_both_ways(edit best, first, second, layered)
+  try_both_ways(edit best, first, second, squares_into_one)
   if searched(first.corners, second.corners, best?.size, budget) is some(cut) {
     keep_better(edit best, joined(cut))
   }
 
-  if sliced(first, second) is some(cut) { keep_better(edit best, joined(cut)) }
-  if sliced(second, first) is some(cut) { keep_better(edit best, joined(undone(cut))) }
+  // Slices come last so that they can only improve on the search's cut. If they came first, they'd
+  // tighten its bound, and it would spend its budget on other drafts and could find another cut.
+  try_both_ways(edit best, first, second, sliced)
   best
+}
+
+// A method asks different things of its two shapes, so it's also run backward.
+fn try_both_ways(
+  edit best: List<Fragment>?,
+  first: Polygon,
+  second: Polygon,
+  method: fn(Polygon, Polygon) -> List<Fragment>?,
+) {
+  if method(first, second) is some(cut) { keep_better(edit best, joined(cut)) }
+  if method(second, first) is some(cut) { keep_better(edit best, joined(undone(cut))) }
 }
