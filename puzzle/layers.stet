@@ -3,10 +3,11 @@
 import ../cutting/steps { Fragment }
 import ../cutting/triangles { triangulate }
 import ../geometry/polygon { Polygon }
+import ./parallelogram { Parallelogram }
 import ./partition { convex_parts }
 import ./pieces { keep_better }
 import ./plan { Blocks, Plan, trapezoids }
-import ./slab { Slab, folds, is_block }
+import ./slab { folds, is_block }
 
 // A parallelogram has eight ways of three shears, and two rectangles are promised the best of them.
 const tries_alone = 8
@@ -37,12 +38,11 @@ pub fn layered(first: Polygon, second: Polygon) -> List<Fragment>? {
 // Those with the fewest blocks come first.
 fn plans(first: Polygon, second: Polygon) -> List<Plan> {
   var all = List<Plan>()
-  for goal in folds(second.corners) {
-    for blocks in divisions(first, goal) {
-      all.push(Plan { blocks: copy blocks, goal: copy goal, is_sideways: false })
-      if blocks.size > 1 {
-        all.push(Plan { blocks, goal: copy goal, is_sideways: true })
-      }
+  for slab in folds(second.corners) {
+    for blocks in divisions(first, slab.shape) {
+      plan = Plan { blocks, goal: slab.shape, fold: slab.fragments }
+      all.push(plan)
+      if plan.blocks.size > 1 { all.push(Plan { ..plan, goal: plan.goal.on_other_side() }) }
     }
   }
 
@@ -51,7 +51,7 @@ fn plans(first: Polygon, second: Polygon) -> List<Plan> {
 }
 
 // A shape is divided into trapezoids that lie along either of the goal's sides, or into triangles.
-fn divisions(shape: Polygon, goal: Slab) -> List<Blocks> {
+fn divisions(shape: Polygon, goal: Parallelogram) -> List<Blocks> {
   if is_block(shape.corners) { return [[shape.corners]] }
 
   parts = convex_parts(shape.corners)

@@ -9,16 +9,18 @@ import ../geometry/point { Point }
 import ../geometry/polygon { signed_area }
 import ../geometry/rational { Rational }
 import ../geometry/segment { sides }
+import ./parallelogram { Parallelogram }
 import ./pieces { better_of, chained }
-import ./slab { Slab, is_block, reshape }
+import ./slab { is_block, reshape }
 
 pub type Blocks = List<List<Point>>
 
-// The layers are stacked on the goal's side `along`, or else on its side `up`.
-pub data Plan { blocks: Blocks, goal: Slab, is_sideways: Bool }
+// The layers fill `goal`, and are stacked on its base. `fold` is the cut that takes the second
+// shape to the goal, so undoing it is the way out.
+pub data Plan { blocks: Blocks, goal: Parallelogram, fold: List<Fragment> }
 
-// The parallelogram that a block becomes.
-data Layer { block: List<Point>, center: Point, along: Point, rise: Point }
+// A block, and the parallelogram that it becomes.
+data Layer { block: List<Point>, shape: Parallelogram }
 
 // Slices a convex part through each of its corners, unless it's a block already.
 pub fn trapezoids(part: [Point], direction: Point) -> Blocks {
@@ -33,14 +35,13 @@ pub fn trapezoids(part: [Point], direction: Point) -> Blocks {
 }
 
 fn Plan.layers(self) -> List<Layer> {
-  (along, up) = if @is_sideways { (@goal.up, @goal.along) } else { (@goal.along, @goal.up) }
-  area = along.cross(up).abs()
+  area = @goal.along.cross(@goal.up).abs()
   if area.is_zero() { panic("a parallelogram has area") }
 
   var layers = List<Layer>(), floor = @goal.corner
   for block in @blocks {
-    rise = up.times(signed_area(block).div(area))
-    layers.push(Layer { block, center: floor.add(along.add(rise).half()), along, rise })
+    rise = @goal.up.times(signed_area(block).div(area))
+    layers.push(Layer { block, shape: Parallelogram { ..@goal, corner: floor, up: rise } })
     floor = floor.add(rise)
   }
 
@@ -51,7 +52,7 @@ fn Plan.layers(self) -> List<Layer> {
 pub fn Plan.stacked(self, tries: Size, room: Size) -> List<Fragment>? {
   var fragments = List<Fragment>()
   for layer in @layers() {
-    fragments.append(try reshape(layer.block, layer.center, layer.along, layer.rise, tries, room))
+    fragments.append(try reshape(layer.block, layer.shape, tries, room))
   }
 
   fragments
@@ -60,9 +61,9 @@ pub fn Plan.stacked(self, tries: Size, room: Size) -> List<Fragment>? {
 // Takes the fragments that fill the goal out to the block that it was folded from.
 pub fn Plan.unfolded(self, filling: [Fragment]) -> List<Fragment> {
   // The parallelogram is the same upside down, but its cuts then cross in other places.
-  turn = Motion.half_turn(@goal.corner.add(@goal.along.add(@goal.up).half()))
+  turn = Motion.half_turn(@goal.center())
   turned = filling.map(fragment => fragment.moved(turn))
-  better_of(chained(filling, @goal.fragments), chained(turned, @goal.fragments))
+  better_of(chained(filling, @fold), chained(turned, @fold))
 }
 
 // A block's sides cross the cuts about as often as it fits into the parallelograms that they span
@@ -76,7 +77,7 @@ pub fn Plan.likely_pieces(self) -> Rational {
     var spanned = Rational(0)
     for side in sides(layer.block) {
       way = side.direction()
-      spanned = spanned.add(way.cross(layer.along).abs()).add(way.cross(layer.rise).abs())
+      spanned = spanned.add(way.cross(layer.shape.along).abs()).add(way.cross(layer.shape.up).abs())
     }
 
     // Rounding keeps the sum's denominator from growing.

@@ -4,16 +4,16 @@
 // by the same shifts. Laying one tiling over the other cuts the larger square in three, and the
 // smaller in two. No angle is measured, so it works just as well on a sheared figure.
 
-import ../cutting/steps { Fragment, NoRoom, Step, follow }
+import ../cutting/steps { Fragment, NoRoom, follow }
 import ../geometry/point { Point }
 import ../geometry/polygon { Polygon }
 import ../geometry/rational { Rational }
+import ./parallelogram { Parallelogram }
 import ./partition { starting_at }
-import ./slab { strides }
 
-// The larger square has sides `along` and `up` from `origin`. The smaller one stands next to it
-// `along` the same line, and is `ratio` times its size.
-data Squares { origin: Point, along: Point, up: Point, ratio: Rational }
+// The smaller square stands next to the larger one, on the line of its base, and is `ratio` times
+// its size.
+data Squares { large: Parallelogram, ratio: Rational }
 
 // Returns none unless `first` is two squares side by side, and `second` is on their hypotenuse.
 pub fn squares_into_one(first: Polygon, second: Polygon) -> List<Fragment>? {
@@ -24,8 +24,9 @@ pub fn squares_into_one(first: Polygon, second: Polygon) -> List<Fragment>? {
       squares = read_squares(starting_at(outline, at), first) else continue
 
       // The pinwheel turns one way or the other, depending on where the smaller square is put.
-      if squares.cut_into(second, squares.along, squares.up) is some(cut) { return cut }
-      if squares.cut_into(second, squares.up, squares.along) is some(cut) { return cut }
+      (along, up) = (squares.large.along, squares.large.up)
+      if squares.cut_into(second, along, up) is some(cut) { return cut }
+      if squares.cut_into(second, up, along) is some(cut) { return cut }
     }
   }
 
@@ -52,31 +53,32 @@ fn read_squares(ring: [Point], shape: Polygon) -> Squares? {
     high_top,
   ]
   if (Polygon(outline) catch _ { return none }) != shape { return none }
-  Squares { origin, along, up, ratio }
+  Squares { large: Parallelogram { corner: origin, along, up }, ratio }
 }
 
 // Puts the smaller square at the end of the larger one's side `beside`, whose other is `across`.
 fn Squares.cut_into(self, goal: Polygon, beside: Point, across: Point) -> List<Fragment>? {
-  (one, other) = (beside.add(across.times(@ratio)), across.sub(beside.times(@ratio)))
-  start = goal.corners[0].add(goal.corners[2]).sub(one).sub(other).half()
-  if Set.of(parallelogram(start, one, other)) != Set.of(goal.corners) { return none }
+  tilted = Parallelogram.around(
+    center: goal.corners[0].add(goal.corners[2]).half(),
+    along: beside.add(across.times(@ratio)),
+    up: across.sub(beside.times(@ratio)),
+  )
+  if Set.of(tilted.corners()) != Set.of(goal.corners) { return none }
 
-  large = parallelogram(@origin, @along, @up)
-  small = parallelogram(@origin.add(@along), @along.times(@ratio), @up.times(@ratio))
-  offset = start.sub(@origin)
+  small = Parallelogram {
+    corner: @large.corner.add(@large.along),
+    along: @large.along.times(@ratio),
+    up: @large.up.times(@ratio),
+  }
+
+  offset = tilted.corner.sub(@large.corner)
   placed = [
-    Fragment.at_rest(large).moved(:shift(offset)),
-    Fragment.at_rest(small).moved(:shift(offset.add(beside).sub(@along))),
+    Fragment.at_rest(@large.corners()).moved(:shift(offset)),
+    Fragment.at_rest(small.corners()).moved(:shift(offset.add(beside).sub(@large.along))),
   ]
 
-  steps = [Step.wrap(strides(start, other, one), one), Step.wrap(strides(start, one, other), other)]
+  steps = [tilted.on_other_side().wrap(), tilted.wrap()]
   placed.flat_map(square => follow(square, steps, 3)) catch NoRoom(_) {
     panic("neither square is cut in more than three")
   }
-}
-
-// The corners run counterclockwise.
-fn parallelogram(corner: Point, one: Point, other: Point) -> List<Point> {
-  corners: List<Point> = [corner, corner.add(one), corner.add(one).add(other), corner.add(other)]
-  if one.cross(other).sign() > 0 { corners } else { corners.reversed() }
 }

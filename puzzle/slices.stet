@@ -28,10 +28,11 @@ pub fn sliced(first: Polygon, second: Polygon) -> List<Fragment>? {
 // There's one for each side of each parallelogram that the block folds into.
 fn plans(first: Polygon, second: Polygon) -> List<Plan> {
   var all = List<Plan>()
-  for goal in folds(second.corners) {
-    for (side, is_sideways) in [(goal.along, false), (goal.up, true)] {
-      blocks = convex_parts_along(first.corners, side).flat_map(part => trapezoids(part, side))
-      all.push(Plan { blocks, goal: copy goal, is_sideways })
+  for slab in folds(second.corners) {
+    for goal in [slab.shape, slab.shape.on_other_side()] {
+      parts = convex_parts_along(first.corners, goal.along)
+      blocks = parts.flat_map(part => trapezoids(part, goal.along))
+      all.push(Plan { blocks, goal, fold: slab.fragments })
     }
   }
 
