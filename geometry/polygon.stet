@@ -148,6 +148,16 @@ pub fn signed_area(corners: [Point]) -> Rational {
   doubled.half()
 }
 
+pub fn smallest_area(parts: [List<Point>]) -> Rational {
+  var smallest = signed_area(parts.first() else panic("a shape has a part"))
+  for part in parts[1..] {
+    area = signed_area(part)
+    if area.is_below(smallest) { smallest = area }
+  }
+
+  smallest
+}
+
 // Returns which way the outline turns at a corner, as `turn` does.
 pub fn turn_at(corners: [Point], at: Int) -> Int {
   require 0 <= at < corners.size
@@ -174,6 +184,14 @@ pub fn without_straight_corners(corners: [Point]) -> List<Point> {
   }
 
   kept
+}
+
+// The same outline, from another of its corners.
+pub fn starting_at(outline: [Point], at: Int) -> List<Point> {
+  require 0 <= at < outline.size
+  claim result.size == outline.size
+
+  outline[at..] + outline[..at]
 }
 
 pub fn from_leftmost(corners: [Point]) -> List<Point> {

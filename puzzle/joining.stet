@@ -2,7 +2,7 @@
 
 import ../cutting/steps { Fragment }
 import ../geometry/point { Point }
-import ../geometry/polygon { turn_at, without_straight_corners }
+import ../geometry/polygon { starting_at, turn_at, without_straight_corners }
 import ../geometry/segment { Segment, sides }
 
 // Joins fragments until no two with the same motion together form a convex piece. Two that do have
@@ -56,7 +56,7 @@ fn find_partner(
 // The corners from `start` round the piece, without the one that comes just before it.
 fn path_from(start: Point, corners: [Point]) -> List<Point> {
   at = corners.find(start) else panic("a side's ends are corners of its piece")
-  var path = corners[at..] + corners[..at]
+  var path = starting_at(corners, at)
   _ = path.pop()
   path
 }

@@ -2,7 +2,7 @@
 // no straight corners. A dent is a corner at which it turns inward.
 
 import ../geometry/point { Point, turn }
-import ../geometry/polygon { signed_area, turn_at, without_straight_corners }
+import ../geometry/polygon { smallest_area, starting_at, turn_at, without_straight_corners }
 import ../geometry/rational { Rational }
 
 // Comparing all the cuts of an outline takes cubic time, so a longer one just gets the first.
@@ -37,7 +37,7 @@ fn split_up(
   parts
 }
 
-pub fn dents(outline: [Point]) -> List<Int> {
+fn dents(outline: [Point]) -> List<Int> {
   claim every at in result { 0 <= at < outline.size }
 
   List.filled_by(outline.size, at => at).filter(at => turn_at(outline, at) < 0)
@@ -92,15 +92,8 @@ fn ways_out_of_dent(ring: [Point]) -> List<Point> {
   aims.map(corner => corner.sub(dent)) + [dent.sub(previous), dent.sub(next)]
 }
 
-pub fn starting_at(outline: [Point], at: Int) -> List<Point> {
-  require 0 <= at < outline.size
-  claim result.size == outline.size
-
-  outline[at..] + outline[..at]
-}
-
 // Cuts from the first corner until the cut meets the outline. `direction` has to lead inside.
-pub fn split(ring: [Point], direction: Point) -> (List<Point>, List<Point>) {
+fn split(ring: [Point], direction: Point) -> (List<Point>, List<Point>) {
   start = ring.first() else panic("an outline has corners")
   ahead = start.add(direction)
   hands = ring.map(corner => turn(start, ahead, corner))
@@ -125,19 +118,9 @@ pub fn split(ring: [Point], direction: Point) -> (List<Point>, List<Point>) {
 
 // Where the line through `a` and `b` meets the line along `direction` through `start`. Returns none
 // if they're parallel.
-pub fn meeting(start: Point, direction: Point, a: Point, b: Point) -> Point? {
+fn meeting(start: Point, direction: Point, a: Point, b: Point) -> Point? {
   side = b.sub(a)
   climb = side.cross(direction)
   if climb.is_zero() { return none }
   a.add(side.times(start.sub(a).cross(direction).div(climb)))
-}
-
-pub fn smallest_area(parts: [List<Point>]) -> Rational {
-  var smallest = signed_area(parts.first() else panic("a shape has a part"))
-  for part in parts[1..] {
-    area = signed_area(part)
-    if area.is_below(smallest) { smallest = area }
-  }
-
-  smallest
 }

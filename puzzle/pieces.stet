@@ -3,10 +3,10 @@
 import ../cutting/slicing { Gauge }
 import ../cutting/steps { Fragment }
 import ../geometry/point { Point }
+import ../geometry/polygon { smallest_area }
 import ../geometry/rational { Rational }
 import ../geometry/segment { sides }
 import ./joining { joined }
-import ./partition { smallest_area }
 
 // The best cut so far has the fewest pieces, and then the largest smallest piece. The earliest wins
 // a tie.

@@ -6,10 +6,9 @@
 
 import ../cutting/steps { Fragment, NoRoom, follow }
 import ../geometry/point { Point }
-import ../geometry/polygon { Polygon }
+import ../geometry/polygon { Polygon, starting_at }
 import ../geometry/rational { Rational }
 import ./parallelogram { Parallelogram }
-import ./partition { starting_at }
 
 // The smaller square stands next to the larger one, on the line of its base, and is `ratio` times
 // its size.

@@ -5,10 +5,10 @@
 import ../cutting/steps { Fragment, NoRoom, Step, follow }
 import ../geometry/motion { Motion }
 import ../geometry/point { Point }
+import ../geometry/polygon { starting_at }
 import ../geometry/rational { Rational }
 import ./joining { joined }
 import ./parallelogram { Parallelogram }
-import ./partition { starting_at }
 import ./pieces { keep_better }
 
 // A parallelogram that has been cut from a block, and the fragments that fill it.

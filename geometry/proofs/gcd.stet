@@ -135,11 +135,6 @@ proof fn lowest_bottom_is_least(p: Int, q: Int, r: Int, s: Int) {
   }
 }
 
-pub proof fn is_not_zero(first: Int, second: Int, divisor: Int) {
-  require same_divisors(first, second, divisor, 0), second != 0
-  claim divisor != 0
-}
-
 pub proof fn sign_keeps_coprime(first: Int, second: Int) {
   require are_coprime(first, second)
   claim are_coprime(-first, second)
