@@ -158,16 +158,17 @@ test "a piece that doesn't move has a shift by nothing" {
   for piece in cut(square, square) { expect piece.motion == :shift(Point(0, 0)) }
 }
 
-test "the README's example prints what it says" {
+test "a triangle takes 7 pieces to become a square, and a piece prints plainly" {
   pieces = cut(Polygon.parse("0,0 4,0 1,2"), Polygon.parse("5,0 7,0 7,2 5,2"))
   expect pieces.size == 7
   expect "{pieces[0].source}: {pieces[0].motion}"
     == "[(2, 0), (4, 0), (5/2, 1), (2, 1)]: shift by (3, 0)"
-  expect piece_count(cross, "0,0 2,1 1,3 -1,2") == 38
 }
 
 test "the figures in the README's table take as many pieces as it says" {
+  expect piece_count("0,0 7,0 7,3 4,3 4,4 0,4", "0,0 3,4 -1,7 -4,3") == 36
   expect piece_count("0,2 1,2 1,0 2,0 2,2 3,2 3,3 0,3", "0,0 2,1 1,3 -1,2") == 39
+  expect piece_count(cross, "0,0 2,1 1,3 -1,2") == 38
 
   star = Polygon.parse("2,0 5,2 8,0 7,4 10,6 6,6 5,10 4,6 0,6 3,4")
   expect cut(star, rectangle_for(star, Rational(6))).size == 69

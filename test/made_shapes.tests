@@ -94,7 +94,7 @@ test "a square whose side isn't a fraction is refused, however near it comes to 
   expect message == square_refusal(area)
 }
 
-test "the README's made shapes print what it says" {
+test "made shapes print their corners from the origin" {
   shape = Polygon.parse(triangle)
   expect "{rectangle_for(shape, Rational(8)).corners}" == "[(0, 0), (8, 0), (8, 1/2), (0, 1/2)]"
   expect "{square_for(shape).corners}" == "[(0, 0), (2, 0), (2, 2), (0, 2)]"

@@ -56,7 +56,8 @@ test "the plain model sees that the ordinary cut's pieces could be joined" {
 }
 
 test "the README's puzzle cut prints what it says" {
-  pieces = puzzle_cut(Polygon.parse("0,0 4,0 5,2 1,2"), Polygon.parse("0,0 4,0 4,2 0,2"))
+  parallelogram = Polygon.parse("0,0 4,0 5,2 1,2")
+  pieces = puzzle_cut(parallelogram, rectangle_for(parallelogram, Rational(4)))
   expect pieces.map(piece => "{piece.source}: {piece.motion}") == [
     "[(0, 0), (4, 0), (4, 2), (1, 2)]: shift by (0, 0)",
     "[(4, 0), (5, 2), (4, 2)]: shift by (-4, 0)",
