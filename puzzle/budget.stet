@@ -1,6 +1,6 @@
 // Keeps the search within the puzzle cut's five seconds, by putting a price on all that it does. No
 // clock is read, so every machine stops at the same point and finds the same cut. For that reason,
-// changing any number here changes some answers.
+// changing any number here can change some answers.
 //
 // The puzzle cut's other methods need no budget. They take about a second at most, by the limits at
 // the top of layers.stet and slices.stet.
@@ -11,7 +11,7 @@ pub type Budget {
   // first, after about a second.
   pub readonly effort: Size,
   // Counts the work inside each move, which is hundreds of times more if the rings cross often, as
-  // zigzags do. Those run out of this first, after two or three seconds.
+  // zigzags do. This holds those to two or three seconds.
   pub readonly steps: Size,
 }
 

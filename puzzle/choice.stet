@@ -38,8 +38,8 @@ pub fn puzzle_fragments(
   fragments
 }
 
-// The puzzle cut, wherever the limit can play no part in finding it. That's unless every method
-// fails, which leaves only the ordinary cut, and then this returns none.
+// Finds the puzzle cut without looking at the limit. Returns none if no method finds a cut, which
+// leaves only the ordinary one.
 fn best_without_limit(first: Polygon, second: Polygon, budget: Budget) -> List<Fragment>? {
   claim if result is some(cut) { cut.size <= pieces_needed(first, second) }
 
