@@ -3,10 +3,6 @@
 import dissect { Point, Polygon, Rational }
 import math { tau }
 
-pub fn points(text: Str) -> List<Point> {
-  text.words().map(word => Point.parse(word) else panic("not a point: {word}"))
-}
-
 // A zigzag with `bends` corners along each edge, which are `step` apart from left to right.
 pub fn band(bends: Size, height: Int, thickness: Int, step: Int = 1) -> Polygon {
   lower = List.filled_by(bends, at => Point(step * at, at % 2 * height))
